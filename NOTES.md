@@ -1,0 +1,20 @@
+# Notes
+
+## Open questions
+- **May a trace read the same input twice?** SPEC.md doesn't say. A trace is kept just as it's
+  given, so a lookup asks for that input twice and both values have to match. If the two values
+  differ, the entry is stored, but no context that holds still will find it.
+- **Is a trace refused if it stops where a stored one reads on, or reads on where a stored one
+  stops?** We say yes, even if the results are equal. After identical answers, one gave a result and
+  the other read an input, and a lookup can't do both.
+
+## Rules that must always hold
+1. I get a result only if every input in its trace has the value that it had when I stored it.
+2. If my context agrees with a stored trace, I get that result, whatever my other inputs are.
+3. A lookup asks me only for the inputs along one path, in their order, and stops at the first
+   answer that no stored trace has.
+4. My trace is refused just when, after identical answers, it reads a different input or gives a
+   different result than a stored one. I'm shown that entry, and the map doesn't change.
+5. Storing an entry never changes or loses another.
+6. Dropping an input removes every entry that read it and no other, and what's gone never causes a
+   question or a refusal.
