@@ -1,0 +1,90 @@
+type Pages = TraceMap<Text, Text, Text>
+
+// Turns "language=en region=US" into a trace.
+fn reads(line: Str) -> List<Read<Text, Text>> {
+  line.words().map(word => {
+    (input, value) = word.cut('=')
+    Read<Text, Text> { input, value: value else panic("a read is written input=value") }
+  })
+}
+
+// English depends on the region, and French doesn't.
+fn greetings() -> Pages {
+  var pages = Pages.new()
+  pages.insert(reads("language=en region=US"), "Howdy")
+  pages.insert(reads("language=en region=GB"), "Hello")
+  pages.insert(reads("language=fr"), "Bonjour")
+  pages
+}
+
+// Looks up a context, and describes the questions and the outcome, as in "language? Bonjour".
+fn dialog(pages: Pages, context: Str) -> Text {
+  settings = Map.of(reads(context), setting => (setting.input, setting.value))
+  var said = ""
+  found = pages.get(input => {
+    said.add("{input}? ")
+    settings[input]
+  })
+
+  "{said}{found else "miss"}"
+}
+
+test "one entry answers for every context that agrees on what it read" {
+  context = "language=fr region={each("FR", "CA")} theme={each("dark", "light")}"
+  expect dialog(greetings(), context) == "language? Bonjour"
+}
+
+test "a lookup asks along one path, and stops at the first unknown answer" {
+  pages = greetings()
+  expect pages.size == 3
+  expect dialog(pages, "region=US language=en") == "language? region? Howdy"
+  expect dialog(pages, "region=GB language=en") == "language? region? Hello"
+  expect dialog(pages, "region=AU language=en") == "language? region? miss"
+  expect dialog(pages, "region=US language=de") == "language? miss"
+}
+
+test "an empty map, or a result that read nothing, asks nothing" {
+  var pages = Pages.new()
+  expect dialog(pages, "") == "miss"
+  expect pages.insert([], "Hi")
+  expect dialog(pages, "language=en") == "Hi"
+}
+
+test "storing an entry again changes nothing" {
+  var pages = greetings()
+  expect not pages.insert(reads("language=en region=US"), "Howdy")
+  expect pages.size == 3
+}
+
+test "an input that was read twice is asked for twice" {
+  var pages = Pages.new()
+  pages.insert(reads("language=en language=en"), "Hello")
+  pages.insert(reads("language=fr language=de"), "Bonhallo")
+  expect dialog(pages, "language=en") == "language? language? Hello"
+  expect dialog(pages, "language=fr") == "language? language? miss"
+  expect dialog(pages, "language=de") == "language? miss"
+}
+
+data Unavailable { input: Text }
+
+test "a lookup passes on its caller's failure" {
+  pages = greetings()
+  expect pages.get(input => if input == "language" {
+    "en"
+  } else {
+    fail Unavailable { input }
+  }) fails Unavailable { input: "region" }
+}
+
+test "a value can be optional, for an input that isn't set" {
+  var themes = TraceMap<Text, Text?, Int>.new()
+  themes.insert([Read { input: "theme", value: none }], 1)
+  expect themes.get(_ => none) == 1 and themes.get(_ => "dark") is none
+}
+
+test "a trace that does something else after identical answers is refused" {
+  var pages = greetings()
+  trace_text = each("language=fr", "language=fr region=CA", "language=en", "language=en theme=dark")
+  expect pages.insert(reads(trace_text), "Salut") fails Conflict {}
+  expect pages.size == 3
+}
