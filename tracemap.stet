@@ -8,13 +8,34 @@ import ./tree { Link, NodeId, Tree }
 // An input that was read, and the value that was seen. A trace is a list of these.
 pub type Read<I, V> = tree.Read<I, V>
 
+// A result, with the reads that produced it in the order they were made.
+pub type Entry<I, V, R> = tree.Entry<I, V, R>
+
 // I names an input, V is an input's value, and R is a result.
 pub type TraceMap<I: Key + Copy + Owned, V: Key + Copy + Owned, R: Owned> {
   tree: Tree<I, V, R>,
   pub readonly size: Size,
 }
 
-pub data Conflict {}
+// Says why an entry was refused. Its first `agreed` reads are those of the stored entry, and then
+// the two part ways. If several stored entries conflict with it, this is one of them.
+pub data Conflict<I, V, R> { refused: Entry<I, V, R>, stored: Entry<I, V, R>, agreed: Size }
+
+Conflict<I: Shown, V: Shown, R: Shown> is Shown {
+  fn text(self) -> Text {
+    "after {@agreed.with_noun("identical answer", "identical answers")}, the new entry "
+      + "{next_step(@refused, @agreed)} where a stored one {next_step(@stored, @agreed)}: "
+      + describe(@stored)
+  }
+}
+
+fn next_step<I: Shown, V, R: Shown>(entry: Entry<I, V, R>, done: Size) -> Text {
+  if entry.reads.get(done) is some(next) { "reads {next.input}" } else { "gives {entry.result}" }
+}
+
+fn describe<I: Shown, V: Shown, R: Shown>(entry: Entry<I, V, R>) -> Text {
+  "[{entry.reads.map(seen => "{seen.input} = {seen.value}").join(", ")}] => {entry.result}"
+}
 
 pub fn TraceMap.new() -> TraceMap<I, V, R> { TraceMap { tree: Tree.new(), size: 0 } }
 
@@ -43,7 +64,7 @@ pub fn TraceMap.insert<I: Key + Copy + Owned, V: Key + Copy + Owned, R: Equal + 
   edit self,
   reads: [Read<I, V>],
   take output: R,
-) -> ignorable Bool fails Conflict {
+) -> ignorable Bool fails Conflict<I, V, R> {
   var link: Link<I, V, R>? = none, depth = 0
   while @tree.node_at(link) is some(id) {
     match @tree.nodes.at(id).content {
@@ -52,7 +73,11 @@ pub fn TraceMap.insert<I: Key + Copy + Owned, V: Key + Copy + Owned, R: Equal + 
         link = Link { question: id, answer: reads[depth].value }
         depth += 1
       }
-      else => fail Conflict {}
+      else => fail Conflict {
+        refused: Entry<I, V, R> { reads, result: output },
+        stored: @tree.entry_at(@tree.leaf_under(id)),
+        agreed: depth,
+      }
     }
   }
 

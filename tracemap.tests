@@ -82,9 +82,53 @@ test "a value can be optional, for an input that isn't set" {
   expect themes.get(_ => none) == 1 and themes.get(_ => "dark") is none
 }
 
-test "a trace that does something else after identical answers is refused" {
+// Tries an entry that has to be refused, and returns the message.
+fn refusal(take pages: Pages, line: Str, page: Str) -> Text {
+  size = pages.size
+  _ = pages.insert(reads(line), page) catch conflict {
+    expect pages.size == size
+    return "{conflict}"
+  }
+
+  panic("the entry was accepted")
+}
+
+test "a different result after identical answers is refused" {
+  expect refusal(greetings(), "language=en region=GB", "Hiya")
+    == "after 2 identical answers, the new entry gives Hiya where a stored one gives Hello: "
+      + "[language = en, region = GB] => Hello"
+}
+
+test "a different input after identical answers is refused" {
+  expect refusal(greetings(), "language=en theme=dark", "Howdy")
+    == "after 1 identical answer, the new entry reads theme where a stored one reads region: "
+      + "[language = en, region = US] => Howdy"
+}
+
+test "the same reads in another order are refused" {
+  expect refusal(greetings(), "region=US language=en", "Howdy")
+    == "after 0 identical answers, the new entry reads region where a stored one reads language: "
+      + "[language = en, region = US] => Howdy"
+}
+
+test "a trace that stops early or reads on is refused, even with the same result" {
+  expect refusal(greetings(), "language=en", "Howdy")
+    == "after 1 identical answer, the new entry gives Howdy where a stored one reads region: "
+      + "[language = en, region = US] => Howdy"
+  expect refusal(greetings(), "language=fr region=CA", "Bonjour")
+    == "after 1 identical answer, the new entry reads region where a stored one gives Bonjour: "
+      + "[language = fr] => Bonjour"
+}
+
+test "a conflict holds both entries, and the stored one stays" {
   var pages = greetings()
-  trace_text = each("language=fr", "language=fr region=CA", "language=en", "language=en theme=dark")
-  expect pages.insert(reads(trace_text), "Salut") fails Conflict {}
-  expect pages.size == 3
+  _ = pages.insert(reads("language=fr"), "Salut") catch conflict {
+    expect conflict.refused.reads == reads("language=fr") and conflict.refused.result == "Salut"
+    expect conflict.stored.reads == reads("language=fr") and conflict.stored.result == "Bonjour"
+    expect conflict.agreed == 1
+    expect dialog(pages, "language=fr") == "language? Bonjour"
+    return
+  }
+
+  panic("the entry was accepted")
 }

@@ -8,6 +8,9 @@ import idmap { Id, IdMap }
 // An input that was read, and the value that was seen.
 pub data Read<I, V> { input: I, value: V }
 
+// A result, with the reads that produced it in the order they were made.
+pub data Entry<I, V, R> { reads: List<Read<I, V>>, result: R }
+
 pub type NodeId<I, V: Key, R> = Id<Node<I, V, R>>
 
 // Where a node hangs: under this answer to this question.
@@ -48,4 +51,28 @@ pub fn Tree.add(
   }
 
   id
+}
+
+// Returns one of the leaves at or below a node.
+pub fn Tree.leaf_under(self, top: NodeId<I, V, R>) -> NodeId<I, V, R> {
+  var id = top
+  while not @nodes.at(id).children.is_empty() { id = @nodes.at(id).children.value_at(0) }
+  id
+}
+
+// Returns a copy of a leaf's result, with the trace that leads to it.
+pub fn Tree.entry_at<I: Key + Copy + Owned, V: Key + Copy + Owned, R: Copy + Owned>(
+  self,
+  leaf: NodeId<I, V, R>,
+) -> Entry<I, V, R> {
+  :leaf(output) = @nodes.at(leaf).content else panic("only a leaf has an entry")
+  var reads = List<Read<I, V>>(), id = leaf
+  while @nodes.at(id).link is some(link) {
+    :question(input) = @nodes.at(link.question).content else panic("only a question has children")
+    reads.push(Read { input, value: link.answer })
+    id = link.question
+  }
+
+  reads.reverse()
+  Entry { reads, result: output }
 }
