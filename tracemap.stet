@@ -3,7 +3,7 @@
 
 pub module
 
-import ./tree { Link, NodeId, Tree }
+import ./tree { Link, Tree }
 
 // An input that was read, and the value that was seen. A trace is a list of these.
 pub type Read<I, V> = tree.Read<I, V>
@@ -50,7 +50,7 @@ pub fn TraceMap.get<I: Key + Copy + Owned, V: Key + Copy + Owned, R: Owned, E>(
 
   var id = try @tree.root
   loop {
-    node = @tree.nodes.at(id)
+    node = @tree.node(id)
     match node.content {
       :leaf(found) => return found
       :question(input) => id = try node.children.get(ask(input))
@@ -65,9 +65,9 @@ pub fn TraceMap.insert<I: Key + Copy + Owned, V: Key + Copy + Owned, R: Equal + 
   reads: [Read<I, V>],
   take output: R,
 ) -> ignorable Bool fails Conflict<I, V, R> {
-  var link: Link<I, V, R>? = none, depth = 0
+  var link: Link<V>? = none, depth = 0
   while @tree.node_at(link) is some(id) {
-    match @tree.nodes.at(id).content {
+    match @tree.node(id).content {
       :leaf(stored) if depth == reads.size and stored == output => return false
       :question(input) if depth < reads.size and input == reads[depth].input => {
         link = Link { question: id, answer: reads[depth].value }
@@ -88,4 +88,16 @@ pub fn TraceMap.insert<I: Key + Copy + Owned, V: Key + Copy + Owned, R: Equal + 
   _ = @tree.add(link, :leaf(output))
   @size += 1
   true
+}
+
+// Removes every entry that read this input, whatever value it saw, and returns how many there were.
+// It takes time in proportion to the length of their traces.
+pub fn TraceMap.drop_input(edit self, input: read I) -> ignorable Size {
+  size_before = @size
+  while @tree.question_for(input) is some(question) {
+    @tree.prune(@tree.leaf_under(question))
+    @size -= 1
+  }
+
+  size_before - @size
 }

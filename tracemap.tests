@@ -132,3 +132,38 @@ test "a conflict holds both entries, and the stored one stays" {
 
   panic("the entry was accepted")
 }
+
+test "dropping an input removes just the entries that read it" {
+  var pages = greetings()
+  expect pages.drop_input("theme") == 0
+  expect pages.drop_input("region") == 2 and pages.size == 1
+  expect dialog(pages, "language=fr") == "language? Bonjour"
+}
+
+test "a dropped entry causes no question and no refusal" {
+  var pages = greetings()
+  pages.drop_input("region")
+  expect dialog(pages, "language=en region=US") == "language? miss"
+  expect pages.insert(reads("language=en"), "Hello")
+
+  expect pages.drop_input("language") == 2
+  expect dialog(pages, "") == "miss"
+  expect pages.insert(reads("theme=dark"), "Boo")
+}
+
+test "an input is dropped wherever it was read, and an entry counts once" {
+  var pages = Pages.new()
+  pages.insert(reads("a=1 x=1 x=1 b=1"), "twice")
+  pages.insert(reads("a=2 b=1 c=1 x=2"), "last")
+  pages.insert(reads("a=2 b=2"), "never")
+  expect pages.drop_input("x") == 2
+  expect dialog(pages, "a=1") == "a? miss"
+  expect dialog(pages, "a=2 b=1") == "a? b? miss"
+  expect dialog(pages, "a=2 b=2") == "a? b? never"
+}
+
+test "a result that read nothing survives every drop" {
+  var pages = Pages.new()
+  pages.insert([], "Hi")
+  expect pages.drop_input("language") == 0 and dialog(pages, "") == "Hi"
+}
