@@ -1,0 +1,70 @@
+// Runs large maps through built code. A recursive walk would overflow the stack here, and a drop
+// that searched the whole tree would take hours.
+
+import tracemap { Read, TraceMap }
+
+type Numbers = TraceMap<Int, Int, Int>
+
+const count = 1_000_000
+
+fn check(is_right: Bool, what: Str) {
+  if not is_right { panic("wrong: {what}") }
+}
+
+fn timed<E>(what: Str, work: fn() fails E) fails E {
+  start = Clock.monotonic()
+  work()
+  Console.print("{what}: {(Clock.monotonic() - start).ms()} ms")
+}
+
+// Each entry reads six decimal digits, and so shares most of its trace with others.
+fn bushy() {
+  var map = Numbers.new()
+  timed("insert a million traces of 6 reads", () => {
+    for n in 0..count {
+      map.insert(List.filled_by(6, place => Read { input: place, value: digit(n, place) }), n)
+    }
+  })
+
+  timed("look each one up", () => {
+    for n in 0..count {
+      check(map.get(place => digit(n, place)) == n, "a lookup by digits")
+    }
+  })
+
+  timed("drop them all", () => check(map.drop_input(3) == count, "the number dropped"))
+}
+
+fn digit(n: Int, place: Int) -> Int { n / Int(10).pow(place) % 10 }
+
+// Each entry reads one shared input, and then one that no other entry reads.
+fn wide() {
+  var map = Numbers.new()
+  for n in 0..count {
+    map.insert([Read { input: -1, value: n }, Read { input: n, value: 0 }], n)
+  }
+
+  timed("drop a million inputs, one at a time", () => {
+    for n in 0..count { check(map.drop_input(n) == 1, "a drop of one entry") }
+  })
+}
+
+fn deep() {
+  reads = List.filled_by(count, n => Read { input: n, value: -n })
+  timed("store, find, refuse and drop a trace of a million reads", () => {
+    var map = Numbers.new()
+    map.insert(reads, 7)
+    check(map.get(input => -input) == 7, "a long lookup")
+    _ = map.insert([], 7) catch conflict {
+      check(conflict.stored.reads == reads, "a long conflict")
+    }
+
+    check(map.size == 1 and map.drop_input(count / 2) == 1, "a long drop")
+  })
+}
+
+fn main() {
+  bushy()
+  wide()
+  deep()
+}
