@@ -3,7 +3,9 @@
 
 pub module
 
-import ./tree { Link, Tree }
+import ./tree { Link, NodeId, Tree }
+
+pub type Stored<I, V, R> = tree.Stored<I, V, R>
 
 // An input that was read, and the value that was seen. A trace is a list of these.
 pub type Read<I, V> = tree.Read<I, V>
@@ -15,7 +17,12 @@ pub type Entry<I, V, R> = tree.Entry<I, V, R>
 pub type TraceMap<I: Key + Copy + Owned, V: Key + Copy + Owned, R: Owned> {
   tree: Tree<I, V, R>,
   pub readonly size: Size,
+  // What the map holds, for the claims to speak of. Each entry is filed under its leaf.
+  pub readonly entries: ProofOnly<SpecMap<NodeId, Stored<I, V, R>>>,
 }
+  claim @size == @entries.size()
+  claim every id: NodeId { identical(@entries.get(id), @tree.entry(id)) }
+  claim @tree.has_no_dead_ends()
 
 // Says why an entry was refused. Its first `agreed` reads are those of the stored entry, and then
 // the two part ways. If several stored entries conflict with it, this is one of them.
@@ -37,7 +44,11 @@ fn describe<I: Shown, V: Shown, R: Shown>(entry: Entry<I, V, R>) -> Text {
   "[{entry.reads.map(seen => "{seen.input} = {seen.value}").join(", ")}] => {entry.result}"
 }
 
-pub fn TraceMap.new() -> TraceMap<I, V, R> { TraceMap { tree: Tree.new(), size: 0 } }
+pub fn TraceMap.new() -> TraceMap<I, V, R> {
+  claim result.size == 0
+
+  TraceMap { tree: Tree.new(), size: 0, entries: proof_only(SpecMap<NodeId, Stored<I, V, R>>()) }
+}
 
 // Returns the result whose whole trace matches what `ask` answers, or none. It asks for one input
 // at a time, along a single path, and stops at the first answer that no stored trace has. If `ask`
@@ -50,6 +61,8 @@ pub fn TraceMap.get<I: Key + Copy + Owned, V: Key + Copy + Owned, R: Owned, E>(
 
   var id = try @tree.root
   loop {
+    invariant @tree.has(id)
+
     node = @tree.node(id)
     match node.content {
       :leaf(found) => return found
@@ -67,6 +80,8 @@ pub fn TraceMap.insert<I: Key + Copy + Owned, V: Key + Copy + Owned, R: Equal + 
 ) -> ignorable Bool fails Conflict<I, V, R> {
   var link: Link<V>? = none, depth = 0
   while @tree.node_at(link) is some(id) {
+    invariant depth <= reads.size and @tree.can_hang(link) and @tree.path_to(link) == reads[..depth]
+
     match @tree.node(id).content {
       :leaf(stored) if depth == reads.size and stored == output => return false
       :question(input) if depth < reads.size and input == reads[depth].input => {
@@ -81,11 +96,8 @@ pub fn TraceMap.insert<I: Key + Copy + Owned, V: Key + Copy + Owned, R: Equal + 
     }
   }
 
-  for next in reads[depth..] {
-    link = Link { question: @tree.add(link, :question(next.input)), answer: next.value }
-  }
-
-  _ = @tree.add(link, :leaf(output))
+  leaf = @tree.graft(link, reads[depth..], output)
+  @entries = proof_only(@entries.with_entry(leaf, Stored { reads, result: old output }))
   @size += 1
   true
 }
@@ -95,7 +107,9 @@ pub fn TraceMap.insert<I: Key + Copy + Owned, V: Key + Copy + Owned, R: Equal + 
 pub fn TraceMap.drop_input(edit self, input: read I) -> ignorable Size {
   size_before = @size
   while @tree.question_for(input) is some(question) {
-    @tree.prune(@tree.leaf_under(question))
+    leaf = @tree.leaf_under(question)
+    @tree.prune(leaf)
+    @entries = proof_only(@entries.without(leaf))
     @size -= 1
   }
 

@@ -17,45 +17,160 @@ pub data Link<V> { question: NodeId, answer: V }
 
 pub type Content<I, R> = question(I) | leaf(R)
 
-pub data Node<I, V: Key, R> { link: Link<V>?, content: Content<I, R>, children: Map<V, NodeId> }
+// `path` is the reads that lead to the node. The code finds those by following the links.
+pub data Node<I, V: Key, R> {
+  link: Link<V>?,
+  content: Content<I, R>,
+  children: Map<V, NodeId>,
+  path: ProofOnly<List<Read<I, V>>>,
+}
 
 pub type Tree<I: Key + Copy + Owned, V: Key + Copy + Owned, R: Owned> {
-  slots: List<Node<I, V, R>?>,
+  pub readonly slots: List<Node<I, V, R>?>,
   vacant: List<NodeId>,
   pub readonly root: NodeId?,
   // The questions that ask for each input, so that a drop needn't search the tree.
   askers: Map<I, Set<NodeId>>,
 }
+  // The vacant list has only empty slots, and has none twice.
+  claim every id in @vacant { id < @slots.size and @slots[id] is none }
+  claim every j in 0..@vacant.size {
+    every i in 0..j { @vacant[i] != @vacant[j] }
+  }
+  // The links up and the links down agree, and each path is one read longer than its parent's.
+  claim if @root is some(id) { node_in(@slots, id) is some(node) and node.link is none }
+  claim every id: NodeId {
+    if node_in(@slots, id) is some(node) {
+      match node.link {
+        none => @root == id and node.path.size == 0
+        some(link) => node_in(@slots, link.question) is some(parent)
+          and parent.content is :question(input)
+          and parent.children.get(link.answer) == id
+          and node.path == parent.path + [Read { input, value: link.answer }]
+      }
+    }
+  }
+  claim every id: NodeId {
+    if node_in(@slots, id) is some(node) {
+      every answer, child in node.children {
+        node_in(@slots, child) is some(below) and below.link == Link { question: id, answer }
+      }
+    }
+  }
+  // The index has every question under its input, and nothing else.
+  claim every id: NodeId {
+    if node_in(@slots, id) is some(node) and node.content is :question(input) {
+      @askers.get(input) is some(ids) and ids.has(id)
+    }
+  }
+  claim every input, ids in @askers {
+    not ids.is_empty() and every id in ids {
+      node_in(@slots, id) is some(node) and node.content is :question(asked) and asked == input
+    }
+  }
+
+spec fn node_in<T: Exact>(slots: [T?], id: Int) -> T? {
+  if 0 <= id < slots.size { slots[id] } else { none }
+}
+
+pub spec fn Tree.has(self, id: NodeId) -> Bool { node_in(@slots, id) is not none }
 
 pub fn Tree.new() -> Tree<I, V, R> { Tree { slots: [], vacant: [], root: none, askers: Map() } }
 
-pub fn Tree.node(self, id: NodeId) -> edit Node<I, V, R> {
-  @slots[id] else panic("a node that's referred to is in the tree")
+pub fn Tree.node(self, id: NodeId) -> read Node<I, V, R> {
+  proved require @has(id)
+
+  occupant(@slots, id)
+}
+
+fn occupant<T>(slots: List<T?>, id: NodeId) -> edit T {
+  slots[id] else panic("a node that's referred to is in the tree")
 }
 
 // Returns the node that hangs at a link, or the root if there's no link.
 pub fn Tree.node_at(self, link: Link<V>?) -> NodeId? {
+  proved require @can_hang(link)
+
   place = link else return @root
   try @node(place.question).children.get(place.answer)
 }
 
+// The reads that lead to a link.
+pub spec fn Tree.path_to(self, link: Link<V>?) -> [Read<I, V>] {
+  if link is some(place)
+      and node_in(@slots, place.question) is some(parent)
+      and parent.content is :question(input) {
+    parent.path + [Read { input, value: place.answer }]
+  } else {
+    []
+  }
+}
+
 // Hangs a node at a vacant link, or makes it the root of an empty tree.
-pub fn Tree.add(edit self, link: Link<V>?, take content: Content<I, R>) -> NodeId {
+fn Tree.add(edit self, link: Link<V>?, take content: Content<I, R>) -> NodeId {
+  proved require @can_hang(link) and @node_at(link) is none
+  claim not (old self).has(result) and @has(result)
+  claim @node(result).path == (old self).path_to(link) and @node(result).children.is_empty()
+  claim identical(@node(result).content, old content)
+  claim every other: NodeId {
+    other == result or identical(@entry(other), (old self).entry(other))
+  }
+
+  claim every other: NodeId {
+    if other != result and @is_dead_end(other) {
+      (old self).is_dead_end(other) and link?.question != other
+    }
+  }
+
+  node = Node { link, content, children: Map(), path: proof_only(@path_to(link)) }
   id = @vacant.pop() else {
     @slots.push(none)
     @slots.size - 1
   }
 
-  if content is :question(input) { @askers.get_or_insert(input, Set()).add(id) }
-  @slots[id] = Node { link, content, children: Map() }
-  if link is some(place) { @node(place.question).children[place.answer] = id } else { @root = id }
+  if node.content is :question(input) { @askers.get_or_insert(input, Set()).add(id) }
+  @slots[id] = node
+  if link is some(place) {
+    occupant(edit @slots, place.question).children[place.answer] = id
+  } else {
+    @root = id
+  }
 
   id
 }
 
+// Hangs a chain of questions at a vacant link, and returns the leaf that ends it.
+pub fn Tree.graft(edit self, start: Link<V>?, reads: [Read<I, V>], take output: R) -> NodeId {
+  proved require @can_hang(start) and @node_at(start) is none and @has_no_dead_ends()
+  claim (old self).entry(result) is none and @has_no_dead_ends()
+  claim identical(
+    @entry(result),
+    some(Stored { reads: (old self).path_to(start) + reads, result: old output }),
+  )
+  claim every other: NodeId {
+    other == result or identical(@entry(other), (old self).entry(other))
+  }
+
+  var link = start
+  for at, next in reads {
+    invariant @can_hang(link) and @node_at(link) is none
+    invariant @path_to(link) == (old self).path_to(start) + reads[..at]
+    invariant every id: NodeId { identical(@entry(id), (old self).entry(id)) }
+    invariant every id: NodeId {
+      if @is_dead_end(id) { link?.question == id }
+    }
+
+    link = Link { question: @add(link, :question(next.input)), answer: next.value }
+  }
+
+  @add(link, :leaf(output))
+}
+
 // Removes a node that has no children, and returns the question that it hung from.
 fn Tree.remove(edit self, id: NodeId) -> NodeId? {
-  node = @slots[id].take() else panic("only a node in the tree is removed")
+  proved require @has(id) and @node(id).children.is_empty()
+
+  node = @slots[id].take() else never
   @vacant.push(id)
   if node.content is :question(input) {
     @askers[input].swap_remove(id)
@@ -67,15 +182,33 @@ fn Tree.remove(edit self, id: NodeId) -> NodeId? {
     return none
   }
 
-  @node(link.question).children.swap_remove(link.answer)
+  occupant(edit @slots, link.question).children.swap_remove(link.answer)
   link.question
 }
 
 // Removes a leaf, and the questions that led only to it. If one of those stayed, lookups would ask
 // it in vain, and it would block traces that no entry conflicts with.
 pub fn Tree.prune(edit self, leaf: NodeId) {
+  proved require @entry(leaf) is not none and @has_no_dead_ends()
+  claim @entry(leaf) is none and @has_no_dead_ends()
+  claim every other: NodeId {
+    other == leaf or identical(@entry(other), (old self).entry(other))
+  }
+
   var id = leaf
-  while @remove(id) is some(question) and @node(question).children.is_empty() { id = question }
+  loop {
+    invariant @has(id) and @node(id).children.is_empty()
+    invariant every other: NodeId { other == id or not @is_dead_end(other) }
+    invariant every other: NodeId {
+      other == leaf or identical(@entry(other), (old self).entry(other))
+    }
+
+    invariant id == leaf or (@entry(id) is none and @entry(leaf) is none)
+    decreases @node(id).path.size
+
+    id = @remove(id) else return
+    if not @node(id).children.is_empty() { return }
+  }
 }
 
 // Returns one of the questions that ask for an input, if there are any.
@@ -83,8 +216,17 @@ pub fn Tree.question_for(self, input: read I) -> NodeId? { (try @askers.get(inpu
 
 // Returns one of the leaves at or below a node.
 pub fn Tree.leaf_under(self, top: NodeId) -> NodeId {
+  proved require @has(top) and @has_no_dead_ends()
+  claim @entry(result) is some(entry) and @node(top).path.is_prefix_of(entry.reads)
+
   var id = top
-  while not @node(id).children.is_empty() { id = @node(id).children.value_at(0) }
+  while not @node(id).children.is_empty() {
+    invariant @has(id) and @node(top).path.is_prefix_of(@node(id).path)
+
+    id = @node(id).children.value_at(0)
+  }
+
+  prove not @is_dead_end(id)
   id
 }
 
@@ -93,9 +235,16 @@ pub fn Tree.entry_at<I: Key + Copy + Owned, V: Key + Copy + Owned, R: Copy + Own
   self,
   leaf: NodeId,
 ) -> Entry<I, V, R> {
+  proved require @entry(leaf) is not none
+  claim @entry(leaf) is some(entry)
+    and entry.reads == result.reads
+    and identical(entry.result, result.result)
+
   :leaf(output) = @node(leaf).content else panic("only a leaf has an entry")
   var reads = List<Read<I, V>>(), id = leaf
   while @node(id).link is some(link) {
+    invariant @has(id) and @node(id).path + reads.reversed() == @node(leaf).path
+
     :question(input) = @node(link.question).content else panic("only a question has children")
     reads.push(Read { input, value: link.answer })
     id = link.question
@@ -103,4 +252,34 @@ pub fn Tree.entry_at<I: Key + Copy + Owned, V: Key + Copy + Owned, R: Copy + Own
 
   reads.reverse()
   Entry { reads, result: output }
+}
+
+// An Entry as a proof sees it, with no limit on its length.
+pub spec data Stored<I, V, R> { reads: List<Read<I, V>>, result: R }
+
+// The entry that a node stands for, if it's a leaf.
+pub spec fn Tree.entry(self, id: NodeId) -> Stored<I, V, R>? {
+  if node_in(@slots, id) is some(node) and node.content is :leaf(output) {
+    Stored { reads: node.path, result: output }
+  } else {
+    none
+  }
+}
+
+// Whether a node is a question that has no answers. There's one only partway through a change.
+pub spec fn Tree.is_dead_end(self, id: NodeId) -> Bool {
+  node_in(@slots, id) is some(node) and node.content is :question(_) and node.children.is_empty()
+}
+
+pub spec fn Tree.has_no_dead_ends(self) -> Bool {
+  every id: NodeId { not @is_dead_end(id) }
+}
+
+// Whether a link starts at a question in the tree, or is the root's.
+pub spec fn Tree.can_hang(self, link: Link<V>?) -> Bool {
+  if link is some(place) {
+    node_in(@slots, place.question) is some(parent) and parent.content is :question(_)
+  } else {
+    true
+  }
 }
