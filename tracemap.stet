@@ -5,8 +5,6 @@ pub module
 
 import ./tree { Link, NodeId, Tree }
 
-pub type Stored<I, V, R> = tree.Stored<I, V, R>
-
 // An input that was read, and the value that was seen. A trace is a list of these.
 pub type Read<I, V> = tree.Read<I, V>
 
@@ -59,9 +57,31 @@ pub fn TraceMap.get<I: Key + Copy + Owned, V: Key + Copy + Owned, R: Owned, E>(
 ) -> read R? fails E {
   from self
 
+  // A result is returned only if its whole trace matches.
+  claim if succeeds and result is some(found) {
+    any _, entry in @entries { matches(entry.reads, ask) and identical(entry.result, found) }
+  }
+
+  // An entry that matches is never missed.
+  claim if succeeds {
+    every _, entry in @entries {
+      if matches(entry.reads, ask) { identical(result, some(entry.result)) }
+    }
+  }
+
+  prove every leaf, _ in @entries { @tree.root is not none } by { @tree.has_root(leaf) }
   var id = try @tree.root
   loop {
-    invariant @tree.has(id)
+    invariant @tree.has(id) and matches(@tree.node(id).path, ask)
+    invariant every _, entry in @entries {
+      if matches(entry.reads, ask) { @tree.node(id).path.is_prefix_of(entry.reads) }
+    }
+
+    prove every leaf, entry in @entries {
+      if matches(entry.reads, ask) { @tree.leads_to(id, leaf) }
+    } by {
+      @tree.passes_through(id, leaf)
+    }
 
     node = @tree.node(id)
     match node.content {
@@ -114,4 +134,14 @@ pub fn TraceMap.drop_input(edit self, input: read I) -> ignorable Size {
   }
 
   size_before - @size
+}
+
+// The claims above are written in terms of these definitions, which are never compiled.
+
+// An Entry as a proof sees it.
+pub type Stored<I, V, R> = tree.Stored<I, V, R>
+
+// Whether every input in a trace has the value that was seen.
+pub spec fn matches<I, V: Equal, E>(reads: [Read<I, V>], ask: fn(I) -> V fails E) -> Bool {
+  every seen in reads { ask(seen.input) returns value and value == seen.value }
 }

@@ -3,6 +3,8 @@
 //
 // The nodes are kept in an arena and every walk is a loop, so no trace is too long for the stack.
 
+part proofs/tree
+
 // An input that was read, and the value that was seen.
 pub data Read<I, V> { input: I, value: V }
 
