@@ -98,27 +98,81 @@ pub fn TraceMap.insert<I: Key + Copy + Owned, V: Key + Copy + Owned, R: Equal + 
   reads: [Read<I, V>],
   take output: R,
 ) -> ignorable Bool fails Conflict<I, V, R> {
+  spec offered = Stored { reads, result: old output }
+
+  // A refusal shows a stored entry that does conflict, and nothing is accepted that conflicts.
+  claim if fails Conflict { refused, stored, agreed } {
+    refused.reads == reads
+      and identical(refused.result, old output)
+      and any _, entry in old @entries {
+        entry.reads == stored.reads
+          and identical(entry.result, stored.result)
+          and conflicts_after(agreed, offered, entry)
+      }
+  }
+
+  claim if succeeds {
+    every _, entry in old @entries {
+      every agreed in 0..=reads.size { not conflicts_after(agreed, offered, entry) }
+    }
+  }
+
+  // The entry is added if it's new, and nothing else changes.
+  claim if succeeds {
+    result == every _, entry in old @entries { entry.reads != reads }
+  }
+
+  claim if succeeds and result {
+    any id: NodeId {
+      not (old @entries).has(id) and identical(@entries, (old @entries).with_entry(id, offered))
+    }
+  } else {
+    identical(self, old self)
+  }
+
   var link: Link<V>? = none, depth = 0
   while @tree.node_at(link) is some(id) {
     invariant depth <= reads.size and @tree.can_hang(link) and @tree.path_to(link) == reads[..depth]
 
     match @tree.node(id).content {
-      :leaf(stored) if depth == reads.size and stored == output => return false
+      :leaf(stored) if depth == reads.size and stored == output => {
+        prove @entries.get(id) is some(same) and same.reads == reads
+        prove every other, entry in @entries {
+          every agreed in 0..=reads.size { not conflicts_after(agreed, offered, entry) }
+        } by {
+          if other != id { @tree.parts_at_an_answer(id, other, agreed) }
+        }
+
+        return false
+      }
       :question(input) if depth < reads.size and input == reads[depth].input => {
         link = Link { question: id, answer: reads[depth].value }
         depth += 1
       }
-      else => fail Conflict {
-        refused: Entry<I, V, R> { reads, result: output },
-        stored: @tree.entry_at(@tree.leaf_under(id)),
-        agreed: depth,
+      else => {
+        rival = @tree.leaf_under(id)
+        proof @tree.passes_through(id, rival)
+        prove @tree.node(id).path == reads[..depth]
+        prove @entries.get(rival) is some(entry) and conflicts_after(depth, offered, entry)
+        refused = Entry<I, V, R> { reads, result: output }
+        fail Conflict { refused, stored: @tree.entry_at(rival), agreed: depth }
       }
     }
   }
 
   leaf = @tree.graft(link, reads[depth..], output)
-  @entries = proof_only(@entries.with_entry(leaf, Stored { reads, result: old output }))
+  @entries = proof_only(@entries.with_entry(leaf, offered))
   @size += 1
+  prove every other, entry in old @entries { entry.reads != reads } by {
+    @tree.parts_at_an_answer(leaf, other, reads.size)
+  }
+
+  prove every other, entry in old @entries {
+    every agreed in 0..=reads.size { not conflicts_after(agreed, offered, entry) }
+  } by {
+    @tree.parts_at_an_answer(leaf, other, agreed)
+  }
+
   true
 }
 
@@ -144,4 +198,20 @@ pub type Stored<I, V, R> = tree.Stored<I, V, R>
 // Whether every input in a trace has the value that was seen.
 pub spec fn matches<I, V: Equal, E>(reads: [Read<I, V>], ask: fn(I) -> V fails E) -> Bool {
   every seen in reads { ask(seen.input) returns value and value == seen.value }
+}
+
+// Whether two entries start with this many identical reads, and then read different inputs, or give
+// different results, or one reads on while the other gives a result.
+pub spec fn conflicts_after<I: Equal, V: Equal, R: Equal>(
+  agreed: Int,
+  a: Stored<I, V, R>,
+  b: Stored<I, V, R>,
+) -> Bool {
+  0 <= agreed <= min(a.reads.size, b.reads.size)
+    and a.reads[..agreed] == b.reads[..agreed]
+    and match (a.reads.get(agreed), b.reads.get(agreed)) {
+      (some(x), some(y)) => x.input != y.input
+      (none, none) => a.result != b.result
+      else => true
+    }
 }

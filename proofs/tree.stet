@@ -33,3 +33,36 @@ pub proof fn Tree.passes_through(self, top: NodeId, id: NodeId) {
     }
   }
 }
+
+// Where two paths have been the same so far and one reads on, the other reads the same input.
+proof fn Tree.reads_alike(self, id: NodeId, other: NodeId, agreed: Int) {
+  require @has(id) and @entry(other) is not none
+  require 0 <= agreed < @node(id).path.size
+    and @node(id).path[..agreed].is_prefix_of(@node(other).path)
+  claim agreed < @node(other).path.size
+    and @node(other).path[agreed].input == @node(id).path[agreed].input
+  decreases @node(id).path.size
+
+  if @node(id).link is some(link) {
+    if agreed < @node(link.question).path.size {
+      @reads_alike(link.question, other, agreed)
+    } else {
+      @passes_through(link.question, other)
+    }
+  }
+}
+
+// Two entries in one tree can only part ways at an answer.
+pub proof fn Tree.parts_at_an_answer(self, a: NodeId, b: NodeId, agreed: Int) {
+  require @entry(a) is not none and @entry(b) is not none and a != b
+  claim if 0 <= agreed <= @node(a).path.size
+      and @node(a).path[..agreed].is_prefix_of(@node(b).path) {
+    agreed < @node(a).path.size
+      and agreed < @node(b).path.size
+      and @node(a).path[agreed].input == @node(b).path[agreed].input
+  }
+
+  if 0 <= agreed <= @node(a).path.size and @node(a).path[..agreed].is_prefix_of(@node(b).path) {
+    if agreed < @node(a).path.size { @reads_alike(a, b, agreed) } else { @passes_through(a, b) }
+  }
+}
