@@ -179,9 +179,31 @@ pub fn TraceMap.insert<I: Key + Copy + Owned, V: Key + Copy + Owned, R: Equal + 
 // Removes every entry that read this input, whatever value it saw, and returns how many there were.
 // It takes time in proportion to the length of their traces.
 pub fn TraceMap.drop_input(edit self, input: read I) -> ignorable Size {
+  claim result == old @size - @size
+  claim every id: NodeId {
+    if (old @entries).get(id) is some(entry) and entry.has_read(input) {
+      not @entries.has(id)
+    } else {
+      identical(@entries.get(id), (old @entries).get(id))
+    }
+  }
+
   size_before = @size
   while @tree.question_for(input) is some(question) {
+    invariant @size <= size_before
+    invariant every id: NodeId {
+      identical(@entries.get(id), (old @entries).get(id))
+        or (not @entries.has(id)
+          and (old @entries).get(id) is some(entry)
+          and entry.has_read(input))
+    }
+
+    decreases @size
+
     leaf = @tree.leaf_under(question)
+    proof @tree.passes_through(question, leaf)
+    prove @entries.get(leaf) is some(entry)
+      and entry.reads[@tree.node(question).path.size].input == input
     @tree.prune(leaf)
     @entries = proof_only(@entries.without(leaf))
     @size -= 1

@@ -214,7 +214,23 @@ pub fn Tree.prune(edit self, leaf: NodeId) {
 }
 
 // Returns one of the questions that ask for an input, if there are any.
-pub fn Tree.question_for(self, input: read I) -> NodeId? { (try @askers.get(input)).key_at(0) }
+pub fn Tree.question_for(self, input: read I) -> NodeId? {
+  claim if result is some(id) {
+    @has(id) and @node(id).content is :question(asked) and asked == input
+  } else {
+    every id: NodeId {
+      if @entry(id) is some(entry) { not entry.has_read(input) }
+    }
+  }
+
+  prove every id: NodeId {
+    if @entry(id) is some(entry) and entry.has_read(input) { @askers.has(input) }
+  } by {
+    @is_indexed(id)
+  }
+
+  (try @askers.get(input)).key_at(0)
+}
 
 // Returns one of the leaves at or below a node.
 pub fn Tree.leaf_under(self, top: NodeId) -> NodeId {
@@ -258,6 +274,10 @@ pub fn Tree.entry_at<I: Key + Copy + Owned, V: Key + Copy + Owned, R: Copy + Own
 
 // An Entry as a proof sees it, with no limit on its length.
 pub spec data Stored<I, V, R> { reads: List<Read<I, V>>, result: R }
+
+pub spec fn Stored.has_read<I: Equal, V, R>(self, input: I) -> Bool {
+  any seen in @reads { seen.input == input }
+}
 
 // The entry that a node stands for, if it's a leaf.
 pub spec fn Tree.entry(self, id: NodeId) -> Stored<I, V, R>? {

@@ -66,3 +66,12 @@ pub proof fn Tree.parts_at_an_answer(self, a: NodeId, b: NodeId, agreed: Int) {
     if agreed < @node(a).path.size { @reads_alike(a, b, agreed) } else { @passes_through(a, b) }
   }
 }
+
+// Every input on a node's path is in the index.
+proof fn Tree.is_indexed(self, id: NodeId) {
+  require @has(id)
+  claim every seen in @node(id).path { @askers.has(seen.input) }
+  decreases @node(id).path.size
+
+  if @node(id).link is some(link) { @is_indexed(link.question) }
+}
