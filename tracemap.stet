@@ -77,6 +77,8 @@ pub fn TraceMap.get<I: Key + Copy + Owned, V: Key + Copy + Owned, R: Owned, E>(
       if matches(entry.reads, ask) { @tree.node(id).path.is_prefix_of(entry.reads) }
     }
 
+    decreases @tree.depth_bound() - @tree.node(id).path.size
+
     prove every leaf, entry in @entries {
       if matches(entry.reads, ask) { @tree.leads_to(id, leaf) }
     } by {
@@ -133,6 +135,7 @@ pub fn TraceMap.insert<I: Key + Copy + Owned, V: Key + Copy + Owned, R: Equal + 
   var link: Link<V>? = none, depth = 0
   while @tree.node_at(link) is some(id) {
     invariant depth <= reads.size and @tree.can_hang(link) and @tree.path_to(link) == reads[..depth]
+    decreases reads.size - depth
 
     match @tree.node(id).content {
       :leaf(stored) if depth == reads.size and stored == output => {

@@ -240,6 +240,7 @@ pub fn Tree.leaf_under(self, top: NodeId) -> NodeId {
   var id = top
   while not @node(id).children.is_empty() {
     invariant @has(id) and @node(top).path.is_prefix_of(@node(id).path)
+    decreases @depth_bound() - @node(id).path.size
 
     id = @node(id).children.value_at(0)
   }
@@ -262,6 +263,7 @@ pub fn Tree.entry_at<I: Key + Copy + Owned, V: Key + Copy + Owned, R: Copy + Own
   var reads = List<Read<I, V>>(), id = leaf
   while @node(id).link is some(link) {
     invariant @has(id) and @node(id).path + reads.reversed() == @node(leaf).path
+    decreases @node(id).path.size
 
     :question(input) = @node(link.question).content else panic("only a question has children")
     reads.push(Read { input, value: link.answer })
@@ -304,4 +306,13 @@ pub spec fn Tree.can_hang(self, link: Link<V>?) -> Bool {
   } else {
     true
   }
+}
+
+// No path is longer than this, so a walk down the tree ends.
+pub spec fn Tree.depth_bound(self) -> Int {
+  claim every id: NodeId {
+    if node_in(@slots, id) is some(node) { node.path.size <= result }
+  }
+
+  @slots.sum(slot => if slot is some(node) { node.path.size } else { 0 })
 }
