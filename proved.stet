@@ -32,3 +32,30 @@ pub fn look_up(pages: Pages, context: Context) -> Str? {
 
   pages.get(input => context.get(input) else "")
 }
+
+// The rest are about the harm that a cache can do, and don't mention how entries are kept.
+
+// A result that was accepted is what every context that agrees with its trace gets, so no older
+// entry can hide it.
+pub fn store_then_look_up(
+  edit pages: Pages,
+  reads: [Read<Text, Text>],
+  page: Text,
+  context: Context,
+) -> Text? {
+  claim if succeeds and every seen in reads { (context.get(seen.input) else "") == seen.value } {
+    result == page
+  }
+
+  pages.insert(reads, page)
+  try look_up(pages, context)
+}
+
+// Nothing stale is served: once an input has been dropped, no answer depends on it.
+pub fn drop_then_look_up(edit pages: Pages, input: Text, a: Context, b: Context) {
+  claim if every other: Text { other == input or a.get(other) == b.get(other) } {
+    look_up(pages, a) == look_up(pages, b)
+  }
+
+  pages.drop_input(input)
+}
