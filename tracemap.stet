@@ -69,6 +69,13 @@ pub fn TraceMap.get<I: Key + Copy + Owned, V: Key + Copy + Owned, R: Owned, E>(
     }
   }
 
+  // It asks only for an input that some entry read next, after reads that all match.
+  claim before consult<I, V>(input, _) {
+    any _, entry in @entries {
+      any at, seen in entry.reads { seen.input == input and matches(entry.reads[..at], ask) }
+    }
+  } except [ask]
+
   prove every leaf, _ in @entries { @tree.root is not none } by { @tree.has_root(leaf) }
   var id = try @tree.root
   loop {
@@ -88,10 +95,20 @@ pub fn TraceMap.get<I: Key + Copy + Owned, V: Key + Copy + Owned, R: Owned, E>(
     node = @tree.node(id)
     match node.content {
       :leaf(found) => return found
-      :question(input) => id = try node.children.get(ask(input))
+      :question(input) => {
+        spec leaf = @tree.leaf_under(id)
+        proof @tree.passes_through(id, leaf)
+        prove @entries.get(leaf) is some(entry)
+          and entry.reads[node.path.size].input == input
+          and entry.reads[..node.path.size] == node.path
+        id = try node.children.get(consult(input, ask))
+      }
     }
   }
 }
+
+// A claim can't name the calls of a closure, so `get` makes them through this.
+fn consult<I, V: Owned, E>(input: read I, ask: fn(I) -> V fails E) -> V fails E { ask(input) }
 
 // Stores a result under its trace, and returns false if that entry was already there. It fails, and
 // changes nothing, if a stored entry does something else after identical answers.
