@@ -211,19 +211,10 @@ pub fn TraceMap.drop_input(edit self, input: read I) -> ignorable Size {
   size_before = @size
   while @tree.question_for(input) is some(question) {
     invariant @size <= size_before
-    invariant every id: NodeId {
-      identical(@entries.get(id), (old @entries).get(id))
-        or (not @entries.has(id)
-          and (old @entries).get(id) is some(entry)
-          and entry.has_read(input))
-    }
-
     decreases @size
 
     leaf = @tree.leaf_under(question)
     proof @tree.passes_through(question, leaf)
-    prove @entries.get(leaf) is some(entry)
-      and entry.reads[@tree.node(question).path.size].input == input
     @tree.prune(leaf)
     @entries = proof_only(@entries.without(leaf))
     @size -= 1

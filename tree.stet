@@ -155,7 +155,6 @@ pub fn Tree.graft(edit self, start: Link<V>?, reads: [Read<I, V>], take output: 
 
   var link = start
   for at, next in reads {
-    invariant @can_hang(link) and @node_at(link) is none
     invariant @path_to(link) == (old self).path_to(start) + reads[..at]
     invariant every id: NodeId { identical(@entry(id), (old self).entry(id)) }
     invariant every id: NodeId {
@@ -199,12 +198,10 @@ pub fn Tree.prune(edit self, leaf: NodeId) {
 
   var id = leaf
   loop {
-    invariant @has(id) and @node(id).children.is_empty()
-    invariant every other: NodeId { other == id or not @is_dead_end(other) }
-    invariant every other: NodeId {
-      other == leaf or identical(@entry(other), (old self).entry(other))
-    }
-
+    // The node that goes next has no children, and is the only one that can be a dead end.
+    invariant @has(id)
+      and @node(id).children.is_empty()
+      and every other: NodeId { other == id or not @is_dead_end(other) }
     invariant id == leaf or (@entry(id) is none and @entry(leaf) is none)
     decreases @node(id).path.size
 
