@@ -18,3 +18,9 @@
 5. Storing an entry never changes or loses another.
 6. Dropping an input removes every entry that read it and no other, and what's gone never causes a
    question or a refusal.
+
+## Other rules
+- Results are compared with `==`, so one that holds a NaN conflicts with itself if it's stored again.
+- A result with an empty trace answers every lookup and conflicts with every other entry. It read no
+  input, so only a new map is rid of it.
+- If several stored entries conflict with a trace, the refusal shows one, and which is unspecified.
