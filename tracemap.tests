@@ -43,6 +43,25 @@ test "a lookup asks along one path, and stops at the first unknown answer" {
   expect dialog(pages, "region=US language=de") == "language? miss"
 }
 
+// A Map may change how it works as it grows, so this tries each width on the way up and down.
+test "a question is asked once, however many answers it has" {
+  (above, asked) = each(("", ""), ("site=shop", "site? "))
+  var pages = Pages.new()
+  for n in 0..300 {
+    pages.insert(reads("{above} user={n} avatar{n}=on"), "page {n}")
+    expect dialog(pages, "{above} user=0 avatar0=on") == "{asked}user? avatar0? page 0"
+    expect dialog(pages, "{above} user={n} avatar{n}=on") == "{asked}user? avatar{n}? page {n}"
+    expect dialog(pages, "{above} user={n} avatar{n}=off") == "{asked}user? avatar{n}? miss"
+    expect dialog(pages, "{above} user={n + 1}") == "{asked}user? miss"
+  }
+
+  for n in 0..299 {
+    expect pages.drop_input("avatar{n}") == 1
+    expect dialog(pages, "{above} user={n}") == "{asked}user? miss"
+    expect dialog(pages, "{above} user=299 avatar299=on") == "{asked}user? avatar299? page 299"
+  }
+}
+
 test "an empty map, or a result that read nothing, asks nothing" {
   var pages = Pages.new()
   expect dialog(pages, "") == "miss"

@@ -44,6 +44,18 @@ fn wide() {
     map.insert([Read { input: -1, value: n }, Read { input: n, value: 0 }], n)
   }
 
+  timed("ask a question that has a million answers", () => {
+    for n in 0..count {
+      var asked = List<Int>()
+      found = map.get(input => {
+        asked.push(input)
+        if input == -1 { n } else { 0 }
+      })
+
+      check(found == n and asked == [-1, n], "a lookup at a wide question")
+    }
+  })
+
   timed("drop a million inputs, one at a time", () => {
     for n in 0..count { check(map.drop_input(n) == 1, "a drop of one entry") }
   })
@@ -54,7 +66,14 @@ fn deep() {
   timed("store, find, refuse and drop a trace of a million reads", () => {
     var map = Numbers.new()
     map.insert(reads, 7)
-    check(map.get(input => -input) == 7, "a long lookup")
+    var asked = 0
+    found = map.get(input => {
+      check(input == asked, "the order of a long lookup's questions")
+      asked += 1
+      -input
+    })
+
+    check(found == 7 and asked == count, "a long lookup")
     _ = map.insert([], 7) catch conflict {
       check(conflict.stored.reads == reads, "a long conflict")
     }

@@ -5,13 +5,19 @@ import tracemap { Entry, Read, TraceMap }
 
 // With so few inputs and values, traces often overlap.
 type Input = language | region | theme
-type Reading = Read<Input, Bool>
-type Stored = Entry<Input, Bool, Bool>
-type Cache = TraceMap<Input, Bool, Bool>
+type Reading = Read<Input, u8>
+type Stored = Entry<Input, u8, Bool>
+type Cache = TraceMap<Input, u8, Bool>
+
+// How many values an input has in a run, and so how many answers a question can have.
+type Width = u8 where 2 <= it <= 5
 
 // Few random traces fit into a tree, so `branch` makes one that's more likely to. It follows a
-// stored trace for a while, gives the other answer, and reads on.
-type Step = insert(Stored) | branch(u8, u8, Stored) | drop(Input)
+// stored trace for a while, gives another answer, and reads on.
+type Step = insert(Stored) | branch(Fork, Stored) | drop(Input)
+
+// Picks an entry, one of its reads, and one of the values that it didn't see there.
+data Fork { entry: u8, at: u8, answer: u8 }
 
 fn shared_reads(a: Stored, b: Stored) -> Int {
   var count = 0
@@ -41,18 +47,22 @@ fn insert_in_both(edit cache: Cache, edit model: List<Stored>, entry: Stored) {
   model.push_unique(entry)
 }
 
-fn branched(model: [Stored], pick: u8, at: u8, rest: Stored) -> Stored {
+fn narrowed(entry: Stored, width: Width) -> Stored {
+  Stored { ..entry, reads: entry.reads.map(seen => Reading { ..seen, value: seen.value % width }) }
+}
+
+fn branched(model: [Stored], fork: Fork, rest: Stored, width: Width) -> Stored {
   if model.is_empty() { return rest }
-  var reads = copy model[Int(pick) % model.size].reads
+  var reads = copy model[Int(fork.entry) % model.size].reads
   if reads.is_empty() { return rest }
-  turn = Int(at) % reads.size
+  turn = Int(fork.at) % reads.size
   reads.truncate(turn + 1)
-  reads[turn].value = not reads[turn].value
+  reads[turn].value = (reads[turn].value + 1 + fork.answer % (width - 1)) % width
   Stored { reads: reads + rest.reads, result: rest.result }
 }
 
 // A lookup should ask what the best-matching entry read, up to its first read that doesn't match.
-fn check_lookup(cache: Cache, model: [Stored], context: [Bool]) {
+fn check_lookup(cache: Cache, model: [Stored], context: [u8]) {
   var questions = List<Input>(), results = List<Bool>()
   for entry in model {
     mismatch = entry.reads.find_where(seen => context[Int(seen.input)] != seen.value)
@@ -71,13 +81,13 @@ fn check_lookup(cache: Cache, model: [Stored], context: [Bool]) {
   expect asked == questions
 }
 
-fn run(steps: [Step]) {
+fn run(steps: [Step], width: Width) {
   var cache = Cache.new(), model = List<Stored>()
   for step in steps {
     match step {
-      :insert(entry) => insert_in_both(edit cache, edit model, entry)
-      :branch(pick, at, rest) => {
-        insert_in_both(edit cache, edit model, branched(model, pick, at, rest))
+      :insert(entry) => insert_in_both(edit cache, edit model, narrowed(entry, width))
+      :branch(fork, rest) => {
+        insert_in_both(edit cache, edit model, branched(model, fork, narrowed(rest, width), width))
       }
       :drop(input) => {
         size_before = model.size
@@ -87,32 +97,41 @@ fn run(steps: [Step]) {
     }
 
     expect cache.size == model.size
-    for bits in 0..8 {
-      check_lookup(cache, model, [(bits & 1) > 0, (bits & 2) > 0, bits >= 4])
+    for language in 0..width {
+      for region in 0..width {
+        for theme in 0..width { check_lookup(cache, model, [language, region, theme]) }
+      }
     }
   }
 }
 
-test "it agrees with a plain list of entries" (steps: List<Step>) { run(steps) }
+test "it agrees with a plain list of entries" (steps: List<Step>, width: Width) {
+  run(steps, width)
+}
 
 // Generated steps drop too often to grow a large tree, so these mostly branch.
-test "it agrees with the list through a long run" {
-  var rng = random.new(each(0..10)), steps = List<Step>()
+fn long_run(seed: Int) -> List<Step> {
+  var rng = random.new(seed), steps = List<Step>()
   for _ in 0..400 {
     reads = List.filled_by(1 + rng.below(2), _ => Reading {
       input: Input.all[rng.below(3)],
-      value: rng.below(2) == 0,
+      value: any_byte(edit rng),
     })
 
     entry = Stored { reads, result: rng.below(2) == 0 }
+    fork = Fork { entry: any_byte(edit rng), at: any_byte(edit rng), answer: any_byte(edit rng) }
     steps.push(
-      if rng.below(40) == 0 {
-        :drop(Input.all[rng.below(3)])
-      } else {
-        :branch(u8(rng.below(256)), u8(rng.below(256)), entry)
-      }
+      if rng.below(40) == 0 { :drop(Input.all[rng.below(3)]) } else { :branch(fork, entry) }
     )
   }
 
-  run(steps)
+  steps
+}
+
+fn any_byte(edit rng: random.Rng) -> u8 { u8(rng.below(256)) }
+
+test "it agrees with the list through a long run" { run(long_run(each(0..10)), 2) }
+
+test "it agrees with the list through a long run of wider questions" {
+  run(long_run(each(0..5)), each(3, 5))
 }
