@@ -61,24 +61,55 @@ fn branched(model: [Stored], fork: Fork, rest: Stored, width: Width) -> Stored {
   Stored { reads: reads + rest.reads, result: rest.result }
 }
 
+// `answer` is given the number of questions so far, and the input. If it returns none, `ask` fails.
 // A lookup should ask what the best-matching entry read, up to its first read that doesn't match.
-fn check_lookup(cache: Cache, model: [Stored], context: [u8]) {
+fn check_lookup(cache: Cache, model: [Stored], answer: fn(Int, Input) -> u8?) {
   var questions = List<Input>(), results = List<Bool>()
   for entry in model {
-    mismatch = entry.reads.find_where(seen => context[Int(seen.input)] != seen.value)
+    mismatch = List
+      .filled_by(entry.reads.size, at => at)
+      .first_where(at => answer(at, entry.reads[at].input) != entry.reads[at].value)
     if mismatch is none { results.push(entry.result) }
     needed = if mismatch is some(at) { at + 1 } else { entry.reads.size }
     if needed > questions.size { questions = entry.reads[..needed].map(seen => seen.input) }
   }
 
+  is_unanswered = questions.last() is some(input) and answer(questions.size - 1, input) is none
   var asked = List<Input>()
   found = cache.get(input => {
     asked.push(input)
-    context[Int(input)]
-  })
+    answer(asked.size - 1, input) else fail NoAnswer {}
+  }) catch _ {
+    expect is_unanswered and asked == questions
+    return
+  }
 
   expect results.size <= 1 and found == results.first()
-  expect asked == questions
+  expect not is_unanswered and asked == questions
+}
+
+data NoAnswer {}
+
+// Tries every context that holds still. Then it gives one entry's values in turn, which may differ
+// for the same input, and at each turn tries failing and every other answer.
+fn check_lookups(cache: Cache, model: [Stored], width: Width) {
+  for language in 0..width {
+    for region in 0..width {
+      for theme in 0..width {
+        check_lookup(cache, model, (_, input) => [language, region, theme][Int(input)])
+      }
+    }
+  }
+
+  newest = model.last() else return
+  for turn in 0..newest.reads.size {
+    var script = newest.reads.map(seen => seen.value)
+    check_lookup(cache, model, (at, _) => script[..turn].get(at))
+    for value in 0..width {
+      script[turn] = value
+      check_lookup(cache, model, (at, _) => script.get(at))
+    }
+  }
 }
 
 fn run(steps: [Step], width: Width) {
@@ -97,11 +128,7 @@ fn run(steps: [Step], width: Width) {
     }
 
     expect cache.size == model.size
-    for language in 0..width {
-      for region in 0..width {
-        for theme in 0..width { check_lookup(cache, model, [language, region, theme]) }
-      }
-    }
+    check_lookups(cache, model, width)
   }
 }
 
