@@ -33,6 +33,59 @@ pub fn look_up(pages: Pages, context: Context) -> Str? {
   pages.get(input => context.get(input) else "")
 }
 
+// A package's claim can't see the calls of a closure that it's given. But this closure calls
+// `answer`, so these claims see every question, however `get` comes to ask it.
+pub fn look_up_by_asking(pages: Pages, known: Context) -> Str? {
+  claim terminates
+  claim never panics
+
+  // No question goes round `consult`, whose calls are the ones that `get` counts. The proofs of the
+  // next three claims need these two.
+  claim before answer(_, _) { answer.calls.size == tracemap.consult.calls.size }
+  claim answer.calls.size == tracemap.consult.calls.size
+
+  // After n questions, it only asks another if some entry has matched for n reads and reads on.
+  claim before answer(_, input) {
+    any _, entry in pages.entries {
+      any at, seen in entry.reads {
+        at == answer.calls.size and agrees(known, entry.reads[..at]) and seen.input == input
+      }
+    }
+  }
+
+  // All the entries that have matched so far read that same input next, so there's just one path.
+  claim before answer(_, input) {
+    every _, entry in pages.entries {
+      if agrees(known, entry.reads.first_items(answer.calls.size)) {
+        entry.reads.get(answer.calls.size)?.input == input
+      }
+    }
+  }
+
+  // It leaves no question out: when it stops, no entry that has matched so far reads on.
+  claim if succeeds {
+    every _, entry in pages.entries {
+      if agrees(known, entry.reads.first_items(answer.calls.size)) {
+        entry.reads.size == answer.calls.size
+      }
+    }
+  }
+
+  // A question that fails is the last one, and is never taken for a miss.
+  claim before answer(_, _) { answer never failed }
+  claim fails == (answer failed _)
+
+  pages.get(input => answer(known, input))
+}
+
+pub data UnknownInput { input: Text }
+
+fn answer(known: Context, input: Str) -> Text { known.get(input) else fail UnknownInput { input } }
+
+spec fn agrees(known: Context, reads: [Read<Text, Text>]) -> Bool {
+  every seen in reads { known.get(seen.input) == seen.value }
+}
+
 // The rest are about the harm that a cache can do, and don't mention how entries are kept.
 
 // A result that was accepted is what every context that agrees with its trace gets, so no older

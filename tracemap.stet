@@ -69,10 +69,14 @@ pub fn TraceMap.get<I: Key + Copy + Owned, V: Key + Copy + Owned, R: Owned, E>(
     }
   }
 
-  // It asks only for an input that some entry read next, after reads that all match.
+  // After n questions, it asks only for what some entry read next, after n reads that it's been
+  // told match. This sees just the calls of `consult`, so proved.stet shows that there are no
+  // others.
   claim before consult<I, V>(input, _) {
     any _, entry in @entries {
-      any at, seen in entry.reads { seen.input == input and matches(entry.reads[..at], ask) }
+      any at, seen in entry.reads {
+        at == consult.calls.size and seen.input == input and were_answered<I, V>(entry.reads[..at])
+      }
     }
   } except [ask]
 
@@ -80,27 +84,42 @@ pub fn TraceMap.get<I: Key + Copy + Owned, V: Key + Copy + Owned, R: Owned, E>(
   var id = try @tree.root
   loop {
     invariant @tree.has(id) and matches(@tree.node(id).path, ask)
+    invariant @tree.has(id)
+      and consult.calls.size == @tree.node(id).path.size
+      and were_answered<I, V>(@tree.node(id).path)
     invariant every _, entry in @entries {
-      if matches(entry.reads, ask) { @tree.node(id).path.is_prefix_of(entry.reads) }
+      if matches(entry.reads.first_items(@tree.node(id).path.size), ask) {
+        @tree.node(id).path.is_prefix_of(entry.reads)
+      }
     }
 
     decreases @tree.depth_bound() - @tree.node(id).path.size
 
     prove every leaf, entry in @entries {
-      if matches(entry.reads, ask) { @tree.leads_to(id, leaf) }
+      if @tree.node(id).path.is_prefix_of(entry.reads) { @tree.leads_to(id, leaf) }
     } by {
       @tree.passes_through(id, leaf)
     }
 
     node = @tree.node(id)
     match node.content {
-      :leaf(found) => return found
+      :leaf(found) => {
+        prove every _, entry in @entries {
+          if node.path.is_prefix_of(entry.reads) { entry.reads.size == node.path.size }
+        }
+
+        return found
+      }
       :question(input) => {
         spec leaf = @tree.leaf_under(id)
         proof @tree.passes_through(id, leaf)
         prove @entries.get(leaf) is some(entry)
           and entry.reads[node.path.size].input == input
           and entry.reads[..node.path.size] == node.path
+        prove every _, entry in @entries {
+          if node.path.is_prefix_of(entry.reads) { entry.reads.get(node.path.size)?.input == input }
+        }
+
         id = try node.children.get(consult(input, ask))
       }
     }
@@ -231,6 +250,13 @@ pub type Stored<I, V, R> = tree.Stored<I, V, R>
 // Whether every input in a trace has the value that was seen.
 pub spec fn matches<I, V: Equal, E>(reads: [Read<I, V>], ask: fn(I) -> V fails E) -> Bool {
   every seen in reads { ask(seen.input) returns value and value == seen.value }
+}
+
+// Whether the lookup has already asked for each of these inputs, and been given that value.
+pub spec fn were_answered<I: Equal, V: Equal + Owned>(reads: [Read<I, V>]) -> Bool {
+  every seen in reads {
+    any consult<I, V>(input, _) returned value { input == seen.input and value == seen.value }
+  }
 }
 
 // Whether two entries start with this many identical reads, and then read different inputs, or give
