@@ -4,7 +4,7 @@
 // The claims about panics and ending are here, and not in a `must` line of the package, because
 // that would have every user's build prove them again.
 
-import ./tracemap { Read, TraceMap }
+import ./tracemap { Entry, Read, TraceMap }
 
 pub type Pages = TraceMap<Text, Text, Text>
 
@@ -104,6 +104,35 @@ pub fn store_then_look_up(
   try look_up(pages, context)
 }
 
+// A store, whether or not it's refused, takes no result away from anyone and changes none. And the
+// new result isn't served to a context that differs in anything that it read.
+pub fn store_among_others(
+  edit pages: Pages,
+  reads: [Read<Text, Text>],
+  page: Text,
+  context: Context,
+) {
+  claim if look_up(old pages, context) is some(earlier) { look_up(pages, context) == earlier }
+  claim if any seen in reads { (context.get(seen.input) else "") != seen.value } {
+    look_up(pages, context) == look_up(old pages, context)
+  }
+
+  pages.insert(reads, page)
+}
+
+// Good work isn't turned away: two traces that part at an answer are both accepted, whatever they
+// go on to read or give.
+pub fn store_both(a: Entry<Text, Text, Text>, b: Entry<Text, Text, Text>, at: Size) -> Pages {
+  require at < a.reads.size and at < b.reads.size and a.reads[..at] == b.reads[..at]
+  require a.reads[at].input == b.reads[at].input and a.reads[at].value != b.reads[at].value
+  claim succeeds and result.size == 2
+
+  var pages = Pages.new()
+  pages.insert(a.reads, a.result)
+  pages.insert(b.reads, b.result)
+  pages
+}
+
 // Nothing stale is served: once an input has been dropped, no answer depends on it.
 pub fn drop_then_look_up(edit pages: Pages, input: Text, a: Context, b: Context) {
   claim if every other: Text { other == input or a.get(other) == b.get(other) } {
@@ -111,4 +140,24 @@ pub fn drop_then_look_up(edit pages: Pages, input: Text, a: Context, b: Context)
   }
 
   pages.drop_input(input)
+}
+
+// A drop costs nothing that didn't depend on the input.
+pub fn store_then_drop(
+  edit pages: Pages,
+  reads: [Read<Text, Text>],
+  page: Text,
+  input: Text,
+  context: Context,
+) {
+  require every seen in reads {
+    seen.input != input and context.get(seen.input) == seen.value
+  }
+
+  claim if succeeds { look_up(pages, context) == page }
+
+  pages.insert(reads, page)
+  prove any _, entry in pages.entries { entry.reads == reads and entry.result == page }
+  pages.drop_input(input)
+  prove any _, entry in pages.entries { entry.reads == reads and entry.result == page }
 }
