@@ -152,6 +152,13 @@ test "a conflict holds both entries, and the stored one stays" {
   panic("the entry was accepted")
 }
 
+test "results are compared with ==, so a NaN conflicts with itself" {
+  var ratios = TraceMap<Text, Text, F64>.new()
+  expect ratios.insert(reads("sold=0"), 0.0 / 0.0)
+  expect ratios.insert(reads("sold=0"), 0.0 / 0.0) fails Conflict { agreed: 1, .. }
+  expect ratios.size == 1 and ratios.get(_ => "0") is some(ratio) and ratio.is_nan()
+}
+
 test "dropping an input removes just the entries that read it" {
   var pages = greetings()
   expect pages.drop_input("theme") == 0
