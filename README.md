@@ -58,18 +58,34 @@ doesn't shrink.
 ## What's proved
 - A lookup returns a result only if every input in its trace matches, and never misses an entry
   that matches.
-- A lookup asks for an input only if some entry read it next, after reads that all match.
+- A lookup asks along one path, in order, and once for each read. It calls `ask` just when some
+  entry has matched every answer so far and reads on, and asks for the input that all such entries
+  read next. This counts every call that `ask` gets.
+- A lookup fails just when `ask` does, and asks nothing after that.
 - A trace is refused just when it conflicts with a stored entry. The refusal holds such an entry,
-  and the map doesn't change. Otherwise the entry is stored, and the others stay as they were.
+  and the map doesn't change. Otherwise the entry is stored, and the others stay as they were: a
+  lookup that found a result still finds it, and one that differs from the new trace is unaffected.
 - A drop removes every entry that read the input and no other. After it, no lookup's result depends
   on that input.
 - In a map of fewer than 2^56 entries, no lookup, insert or drop panics or runs forever, unless your
   `ask` does.
 
-The proofs are checked for maps of Text, and for an `ask` that gives the same answer each time. Your
-release build proves some of the tree's rules again for your own types, which takes a few seconds.
+The proofs stop at the types and the `ask` that they're checked for. That's a map of Text, and an
+`ask` that changes nothing and, for a given input, always gives the same answer or always fails.
+They say nothing of time or memory, or of whether your trace has all the reads that you really made.
+Your release build proves some of the tree's rules again for your own types, which takes a few
+seconds.
 
 ## What's only tested
-- The order and the number of a lookup's questions, by comparing the map with a plain list.
-- An `ask` that changes something or fails, and the wording of a conflict.
-- Size: a million entries, and a trace of a million reads.
+- An `ask` that changes something, or answers differently when it's asked again. Its questions and
+  results are compared with a plain list's, where a question has up to five answers.
+- Maps of other types, a result that's a NaN, and the wording of a conflict.
+- That a renderer which depends only on what it reads is never refused, and that a hit is what it
+  would render now, if each input is dropped when the data behind it changes.
+- That a dropped entry's room is reused.
+- Size: a million entries, a question with a million answers, and a trace of a million reads. The
+  times are printed, and not held to a limit.
+
+## What's checked at run time
+Guards on indexes and counts, and a few checks of the tree's links, stay in the built code. Only a
+bug could make one panic, and for a map of Text it's proved that none does.
