@@ -84,6 +84,8 @@ pub fn TraceMap.get<I: Key + Copy + Owned, V: Key + Copy + Owned, R: Owned, E>(
   var id = try @tree.root
   loop {
     invariant @tree.has(id) and matches(@tree.node(id).path, ask)
+
+    // This one has to stand alone, since `matches` says nothing of an `ask` that changes state.
     invariant @tree.has(id)
       and consult.calls.size == @tree.node(id).path.size
       and were_answered<I, V>(@tree.node(id).path)
