@@ -30,3 +30,45 @@ test "a question that loses most of its answers gives up their room" {
 
   expect size == 300
 }
+
+// Which entries agree on an input or a value: the whole map's, one round's, or no two.
+type Scope = map | round | entry
+
+data Step { input: Scope, value: Scope }
+
+// An input can only vary with what the answers before it have told apart, or traces would conflict.
+fn trace_of(steps: [Step], round: Int, entry: Int) -> List<Read<Int, Int>> {
+  ids = [0, 1 + round, 1000 + entry]
+  var reads = List<Read<Int, Int>>(), told = 0
+  for at, step in steps {
+    reads.push(saw(-1 - at - steps.size * ids[min(Int(step.input), told)], ids[Int(step.value)]))
+    told = max(told, Int(step.value))
+  }
+
+  reads + [saw(user, entry)]
+}
+
+// Each round stores 400 entries, and then drops all but one of them, or all.
+test "whatever shape its traces have, a map needs no more memory for what it has dropped" {
+  steps = [
+    Step { input: :map, value: each(Scope.all) },
+    Step { input: each(Scope.all), value: each(Scope.all) },
+  ]
+  kept = each(0, 1)
+  size = tasks.isolated(limits: tasks.Limits { memory: 3 << 20 }, () => {
+    var pages = Numbers.new()
+    for round in 0..400 {
+      for n in 0..400 {
+        var reads = trace_of(steps, round, round * 400 + n)
+        if n >= kept { reads.push(saw(session, 0)) }
+        pages.insert(reads, n)
+      }
+
+      pages.drop_input(session)
+    }
+
+    pages.size
+  })
+
+  expect size == 400 * kept
+}
