@@ -51,9 +51,10 @@ says on how many reads they `agreed`. It prints as above if all three of your ty
 Inputs and values can be any type that can be a Map's key. For an input that may not be set, make
 the value optional. Results have to support `==` and copying.
 
-`get` and `insert` take one hash lookup or so for each read. `drop_input` takes time in proportion to
-the traces that it removes, however large the map is. The room that they took is reused, but the map
-doesn't shrink.
+`get` and `insert` take one hash lookup or so for each read, and a refusal also copies the stored
+entry. On average, `drop_input` takes time in proportion to the traces that it removes, however large
+the map is. A map's memory goes by the most that it has held at once, and not by how much it has
+dropped.
 
 ## What's proved
 - A lookup returns a result only if every input in its trace matches, and never misses an entry
@@ -82,7 +83,7 @@ seconds.
 - Maps of other types, a result that's a NaN, and the wording of a conflict.
 - That a renderer which depends only on what it reads is never refused, and that a hit is what it
   would render now, if each input is dropped when the data behind it changes.
-- That a dropped entry's room is reused.
+- That a map which is filled and thinned again and again stays within a limit on memory.
 - Size: a million entries, a question with a million answers, and a trace of a million reads. The
   times are printed, and not held to a limit.
 

@@ -218,7 +218,7 @@ pub fn TraceMap.insert<I: Key + Copy + Owned, V: Key + Copy + Owned, R: Equal + 
 }
 
 // Removes every entry that read this input, whatever value it saw, and returns how many there were.
-// It takes time in proportion to the length of their traces.
+// On average, it takes time in proportion to the length of their traces.
 pub fn TraceMap.drop_input(edit self, input: read I) -> ignorable Size {
   claim result == old @size - @size
   claim every id: NodeId {

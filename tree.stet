@@ -19,20 +19,25 @@ pub data Link<V> { question: NodeId, answer: V }
 
 pub type Content<I, R> = question(I) | leaf(R)
 
-// `path` is the reads that lead to the node. The code finds those by following the links.
+// `path` is the reads that lead to the node. The code finds those by following the links. `peak`
+// is for shrinking `children`.
 pub data Node<I, V: Key, R> {
   link: Link<V>?,
   content: Content<I, R>,
   children: Map<V, NodeId>,
+  peak: Size = 0,
   path: ProofOnly<List<Read<I, V>>>,
 }
+
+// The questions that ask for one input. `peak` is for shrinking `ids`.
+data Askers { ids: Set<NodeId> = Set(), peak: Size = 0 }
 
 pub type Tree<I: Key + Copy + Owned, V: Key + Copy + Owned, R: Owned> {
   pub readonly slots: List<Node<I, V, R>?>,
   vacant: List<NodeId>,
   pub readonly root: NodeId?,
   // The questions that ask for each input, so that a drop needn't search the tree.
-  askers: Map<I, Set<NodeId>>,
+  askers: Map<I, Askers>,
 }
   // The vacant list has only empty slots, and has none twice.
   claim every id in @vacant { id < @slots.size and @slots[id] is none }
@@ -62,11 +67,11 @@ pub type Tree<I: Key + Copy + Owned, V: Key + Copy + Owned, R: Owned> {
   // The index has every question under its input, and nothing else.
   claim every id: NodeId {
     if node_in(@slots, id) is some(node) and node.content is :question(input) {
-      @askers.get(input) is some(ids) and ids.has(id)
+      @askers.get(input) is some(askers) and askers.ids.has(id)
     }
   }
-  claim every input, ids in @askers {
-    not ids.is_empty() and every id in ids {
+  claim every input, askers in @askers {
+    not askers.ids.is_empty() and every id in askers.ids {
       node_in(@slots, id) is some(node) and node.content is :question(asked) and asked == input
     }
   }
@@ -130,7 +135,7 @@ fn Tree.add(edit self, link: Link<V>?, take content: Content<I, R>) -> NodeId {
     @slots.size - 1
   }
 
-  if node.content is :question(input) { @askers.get_or_insert(input, Set()).add(id) }
+  if node.content is :question(input) { @askers.get_or_insert(input, Askers {}).ids.add(id) }
   @slots[id] = node
   if link is some(place) {
     occupant(edit @slots, place.question).children[place.answer] = id
@@ -174,8 +179,10 @@ fn Tree.remove(edit self, id: NodeId) -> NodeId? {
   node = @slots[id].take() else never
   @vacant.push(id)
   if node.content is :question(input) {
-    @askers[input].swap_remove(id)
-    if @askers[input].is_empty() { @askers.swap_remove(input) }
+    edit askers = @askers[input]
+    askers.ids.swap_remove(id)
+    if should_shrink(askers.ids.size, edit askers.peak) { askers.ids.shrink_to_fit() }
+    if askers.ids.is_empty() { @askers.swap_remove(input) }
   }
 
   link = node.link else {
@@ -183,8 +190,19 @@ fn Tree.remove(edit self, id: NodeId) -> NodeId? {
     return none
   }
 
-  occupant(edit @slots, link.question).children.swap_remove(link.answer)
+  edit parent = occupant(edit @slots, link.question)
+  parent.children.swap_remove(link.answer)
+  if should_shrink(parent.children.size, edit parent.peak) { parent.children.shrink_to_fit() }
   link.question
+}
+
+// A hash table keeps the room of what's removed from it, and no other table can use that. So this
+// is asked after each removal, and keeps the table's `peak` size since it last shrank. By waiting
+// until three quarters have gone, it makes shrinking cost no more than the removals did.
+fn should_shrink(size: Size, edit peak: Size) -> Bool {
+  is_sparse = size < peak / 4
+  peak = if is_sparse { size } else { max(peak, size) }
+  is_sparse
 }
 
 // Removes a leaf, and the questions that led only to it. If one of those stayed, lookups would ask
@@ -226,7 +244,7 @@ pub fn Tree.question_for(self, input: read I) -> NodeId? {
     @is_indexed(id)
   }
 
-  (try @askers.get(input)).key_at(0)
+  (try @askers.get(input)).ids.key_at(0)
 }
 
 // Returns one of the leaves at or below a node.
