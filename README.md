@@ -84,8 +84,8 @@ seconds.
 - That a renderer which depends only on what it reads is never refused, and that a hit is what it
   would render now, if each input is dropped when the data behind it changes.
 - That a map which is filled and thinned again and again stays within a limit on memory.
-- Size: a million entries, a question with a million answers, and a trace of a million reads. The
-  times are printed, and not held to a limit.
+- Size: a million entries, a question with a million answers, and a trace of a million reads. Their
+  limit on time is loose, so it catches quadratic work, but not a slowdown of a few times.
 
 ## What's checked at run time
 Guards on indexes and counts, and a few checks of the tree's links, stay in the built code. Only a

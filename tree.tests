@@ -7,3 +7,19 @@ test "pruning leaves nothing behind, and a steady turnover needs no more memory"
 
   expect tree.slots.size == 2 and tree.root is none and tree.askers.is_empty()
 }
+
+type TableSize = Int where 0 <= it <= 5000
+
+test "shrinking moves no more entries than were removed" (targets: List<TableSize>) {
+  var size = 0, peak: Size = 0, removed = 0, moved = 0
+  for target in targets {
+    while size > target {
+      size -= 1
+      removed += 1
+      if should_shrink(size, edit peak) { moved += size }
+    }
+
+    size = target
+    expect moved <= removed
+  }
+}

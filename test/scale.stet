@@ -1,6 +1,7 @@
 // Runs large maps through built code. A recursive walk would overflow the stack here, and a drop
 // that searched the whole tree would take hours.
 
+import tasks
 import tracemap { Read, TraceMap }
 
 type Numbers = TraceMap<Int, Int, Int>
@@ -82,8 +83,12 @@ fn deep() {
   })
 }
 
+// This takes a second or two. The limit leaves room for a slow machine, and none for quadratic
+// work.
 fn main() {
-  bushy()
-  wide()
-  deep()
+  tasks.isolated(limits: tasks.Limits { cpu: :total(40s) }, () => {
+    bushy()
+    wide()
+    deep()
+  })
 }
