@@ -1,3 +1,5 @@
+import system { FakeLog }
+
 type Pages = TraceMap<Text, Text, Text>
 
 // Turns "language=en region=US" into a trace.
@@ -150,6 +152,22 @@ test "a conflict holds both entries, and the stored one stays" {
   }
 
   panic("the entry was accepted")
+}
+
+// Tries an entry that has to be refused, and returns the line that a log gets.
+fn logged_refusal(take pages: Pages, trace: [Read<Text, Text>], page: Str) -> Text {
+  _ = pages.insert(trace, page) catch conflict {
+    var log = FakeLog.new()
+    with Log = edit log { Log.line("refused: {conflict}") }
+    return log.lines.join("\n")
+  }
+
+  panic("the entry was accepted")
+}
+
+test "a log shows the stored entry when the refused page is long" {
+  line = logged_refusal(greetings(), reads("language=fr"), "<p>Salut</p>".repeat(100))
+  expect line.contains("[language = fr] => Bonjour")
 }
 
 test "results are compared with ==, so a NaN conflicts with itself" {
