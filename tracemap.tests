@@ -170,6 +170,31 @@ test "a log shows the stored entry when the refused page is long" {
   expect line.contains("[language = fr] => Bonjour")
 }
 
+type Padding = Int where 0 <= it <= 3000
+
+fn padded(start: Str, padding: Padding) -> Text { start + "x".repeat(padding) }
+
+// Each part of the stored entry starts with a mark of its own, and they should be logged in order.
+test "no part of a refusal crowds another out of a log" (
+  trace: List<(Padding, Padding)>,
+  stored: Padding,
+  refused: Padding,
+) {
+  var seen = List<Read<Text, Text>>(), marks = List<Text>()
+  for at, (input, value) in trace {
+    seen.push(Read { input: padded("input{at}.", input), value: padded("value{at}.", value) })
+    marks += ["input{at}.", "value{at}."]
+  }
+
+  var pages = Pages.new()
+  pages.insert(seen, padded("old.", stored))
+  line = logged_refusal(pages, seen[..each(0..=seen.size)], padded("new.", refused))
+  var rest = line[..]
+  for mark in marks + ["old."] {
+    rest = rest.cut_text(mark).1 else panic("{mark} isn't logged")
+  }
+}
+
 test "results are compared with ==, so a NaN conflicts with itself" {
   var ratios = TraceMap<Text, Text, F64>.new()
   expect ratios.insert(reads("sold=0"), 0.0 / 0.0)
