@@ -25,7 +25,7 @@ fn main() {
   Console.print(pages.get(input => settings[input]) else "a miss")
 
   // This prints: after 1 identical answer, the new entry gives Salut where a stored one gives
-  // Bonjour: [language = fr] => Bonjour
+  // Bonjour: ["language" = fr] => Bonjour
   _ = pages.insert([Read { input: "language", value: "fr" }], "Salut") catch conflict {
     Console.print("{conflict}")
   }
@@ -47,6 +47,8 @@ that no read is left out.
 
 A `Conflict` has the `refused` entry and the `stored` one, each with its `reads` and `result`, and
 says on how many reads they `agreed`. It prints as above if all three of your types can be printed.
+The message quotes any text that isn't a plain word, and cuts each at 1,000 bytes, so use the fields
+to compare long pages.
 
 Inputs and values can be any type that can be a Map's key. For an input that may not be set, make
 the value optional. Results have to support `==` and copying.
@@ -80,7 +82,7 @@ seconds.
 ## What's only tested
 - An `ask` that changes something, or answers differently when it's asked again. Its questions and
   results are compared with a plain list's, where a question has up to five answers.
-- Maps of other types, a result that's a NaN, and the wording of a conflict.
+- Maps of other types, a result that's a NaN, and the message of a conflict.
 - That a renderer which depends only on what it reads is never refused, and that a hit is what it
   would render now, if each input is dropped when the data behind it changes.
 - That a map which is filled and thinned again and again stays within a limit on memory.

@@ -26,20 +26,23 @@ pub type TraceMap<I: Key + Copy + Owned, V: Key + Copy + Owned, R: Owned> {
 // the two part ways. If several stored entries conflict with it, this is one of them.
 pub data Conflict<I, V, R> { refused: Entry<I, V, R>, stored: Entry<I, V, R>, agreed: Size }
 
+// A log cuts each Text short. As a LogLine, the message is cut one input, value or result at a
+// time, so a long page can't crowd out the trace.
 Conflict<I: Shown, V: Shown, R: Shown> is Shown {
-  fn text(self) -> Text {
-    "after {@agreed.with_noun("identical answer", "identical answers")}, the new entry "
-      + "{next_step(@refused, @agreed)} where a stored one {next_step(@stored, @agreed)}: "
-      + describe(@stored)
+  fn text(self) -> LogLine {
+    answers: LogLine = if @agreed == 1 { "identical answer" } else { "identical answers" }
+    refused: LogLine = "the new entry {next_step(@refused, @agreed)}"
+    stored: LogLine = "a stored one {next_step(@stored, @agreed)}"
+    "after {@agreed} {answers}, {refused} where {stored}: {describe(@stored)}"
   }
 }
 
-fn next_step<I: Shown, V, R: Shown>(entry: Entry<I, V, R>, done: Size) -> Text {
+fn next_step<I: Shown, V, R: Shown>(entry: Entry<I, V, R>, done: Size) -> LogLine {
   if entry.reads.get(done) is some(next) { "reads {next.input}" } else { "gives {entry.result}" }
 }
 
-fn describe<I: Shown, V: Shown, R: Shown>(entry: Entry<I, V, R>) -> Text {
-  "[{entry.reads.map(seen => "{seen.input} = {seen.value}").join(", ")}] => {entry.result}"
+fn describe<I: Shown, V: Shown, R: Shown>(entry: Entry<I, V, R>) -> LogLine {
+  "{entry.reads} => {entry.result}"
 }
 
 pub fn TraceMap.new() -> TraceMap<I, V, R> {

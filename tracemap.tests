@@ -117,28 +117,28 @@ fn refusal(take pages: Pages, line: Str, page: Str) -> Text {
 test "a different result after identical answers is refused" {
   expect refusal(greetings(), "language=en region=GB", "Hiya")
     == "after 2 identical answers, the new entry gives Hiya where a stored one gives Hello: "
-      + "[language = en, region = GB] => Hello"
+      + `["language" = en, "region" = GB] => Hello`
 }
 
 test "a different input after identical answers is refused" {
   expect refusal(greetings(), "language=en theme=dark", "Howdy")
     == "after 1 identical answer, the new entry reads theme where a stored one reads region: "
-      + "[language = en, region = US] => Howdy"
+      + `["language" = en, "region" = US] => Howdy`
 }
 
 test "the same reads in another order are refused" {
   expect refusal(greetings(), "region=US language=en", "Howdy")
     == "after 0 identical answers, the new entry reads region where a stored one reads language: "
-      + "[language = en, region = US] => Howdy"
+      + `["language" = en, "region" = US] => Howdy`
 }
 
 test "a trace that stops early or reads on is refused, even with the same result" {
   expect refusal(greetings(), "language=en", "Howdy")
     == "after 1 identical answer, the new entry gives Howdy where a stored one reads region: "
-      + "[language = en, region = US] => Howdy"
+      + `["language" = en, "region" = US] => Howdy`
   expect refusal(greetings(), "language=fr region=CA", "Bonjour")
     == "after 1 identical answer, the new entry reads region where a stored one gives Bonjour: "
-      + "[language = fr] => Bonjour"
+      + `["language" = fr] => Bonjour`
 }
 
 test "a conflict holds both entries, and the stored one stays" {
@@ -167,7 +167,7 @@ fn logged_refusal(take pages: Pages, trace: [Read<Text, Text>], page: Str) -> Te
 
 test "a log shows the stored entry when the refused page is long" {
   line = logged_refusal(greetings(), reads("language=fr"), "<p>Salut</p>".repeat(100))
-  expect line.contains("[language = fr] => Bonjour")
+  expect line.contains(`["language" = fr] => Bonjour`)
 }
 
 type Padding = Int where 0 <= it <= 3000
@@ -193,6 +193,14 @@ test "no part of a refusal crowds another out of a log" (
   for mark in marks + ["old."] {
     rest = rest.cut_text(mark).1 else panic("{mark} isn't logged")
   }
+}
+
+test "a value can't pass for another read, or start a new line" {
+  var pages = Pages.new()
+  pages.insert([Read { input: "language", value: "en, region = US\n" }], "")
+  expect refusal(pages, "", "Hi")
+    == "after 0 identical answers, the new entry gives Hi where a stored one reads language: "
+      + `["language" = "en, region = US\x0a"] => ""`
 }
 
 test "results are compared with ==, so a NaN conflicts with itself" {

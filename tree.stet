@@ -8,6 +8,10 @@ part proofs/tree
 // An input that was read, and the value that was seen.
 pub data Read<I, V> { input: I, value: V }
 
+Read<I: Shown, V: Shown> is Shown {
+  fn text(self) -> LogLine { "{@input} = {@value}" }
+}
+
 // A result, with the reads that produced it in the order they were made.
 pub data Entry<I, V, R> { reads: List<Read<I, V>>, result: R }
 

@@ -77,6 +77,7 @@ fn deep() {
     check(found == 7 and asked == count, "a long lookup")
     _ = map.insert([], 7) catch conflict {
       check(conflict.stored.reads == reads, "a long conflict")
+      check("{conflict}".ends_with(", 999999 = -999999] => 7"), "a long conflict's message")
     }
 
     check(map.size == 1 and map.drop_input(count / 2) == 1, "a long drop")
