@@ -7,6 +7,9 @@
 - **Is a trace refused if it stops where a stored one reads on, or reads on where a stored one
   stops?** We say yes, even if the results are equal. After identical answers, one gave a result and
   the other read an input, and a lookup can't do both.
+- **Must a refusal print its entry for every type?** It always holds the entry, but has no message
+  if a type can't be printed, as an optional or a list of bytes can't. README.md says to wrap those.
+  The alternative is a method that takes the caller's own functions for printing them.
 
 ## Rules that must always hold
 1. I get a result only if every input in its trace has the value that it had when I stored it.

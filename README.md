@@ -50,8 +50,10 @@ says on how many reads they `agreed`. It prints as above if all three of your ty
 The message quotes any text that isn't a plain word, and cuts each at 1,000 bytes, so use the fields
 to compare long pages.
 
-Inputs and values can be any type that can be a Map's key. For an input that may not be set, make
-the value optional. Results have to support `==` and copying.
+Inputs and values can be any type that can be a Map's key. Results have to support `==` and
+copying. Stet can't print an optional or a list of bytes, so a conflict in a map of those is logged
+as just "Conflict". To keep the message, wrap them in a variant, such as
+`type Value = unset | set(Text)` for an input that may not be set.
 
 `get` and `insert` take one hash lookup or so for each read, and a refusal also copies the stored
 entry. On average, `drop_input` takes time in proportion to the traces that it removes, however large

@@ -103,6 +103,21 @@ test "a value can be optional, for an input that isn't set" {
   expect themes.get(_ => none) == 1 and themes.get(_ => "dark") is none
 }
 
+type Value = unset | set(Text)
+type Body = bytes(List<u8>)
+
+test "a conflict can be printed if unset values and bytes are wrapped in variants" {
+  var themes = TraceMap<Text, Value, Body>.new()
+  themes.insert([Read { input: "theme", value: :unset }], :bytes([1]))
+  themes.insert([Read { input: "theme", value: :set("dark") }], :bytes([2]))
+  _ = themes.insert([Read { input: "theme", value: :unset }], :bytes([3])) catch conflict {
+    expect "{conflict}".ends_with(`["theme" = unset] => bytes([1])`)
+    return
+  }
+
+  panic("the entry was accepted")
+}
+
 // Tries an entry that has to be refused, and returns the message.
 fn refusal(take pages: Pages, line: Str, page: Str) -> Text {
   size = pages.size
