@@ -3,7 +3,9 @@
 ## Open questions
 - **May a trace read the same input twice?** SPEC.md doesn't say. A trace is kept just as it's
   given, so a lookup asks for that input twice and both values have to match. If the two values
-  differ, the entry is stored, but no context that holds still will find it.
+  differ, the entry is stored, but no context that holds still will find it. It also blocks a
+  trace that reads the first value and then does anything else, until one of its inputs is dropped.
+  The alternative is to refuse it, though no stored entry conflicts with it.
 - **Is a trace refused if it stops where a stored one reads on, or reads on where a stored one
   stops?** We say yes, even if the results are equal. After identical answers, one gave a result and
   the other read an input, and a lookup can't do both.
@@ -24,6 +26,7 @@
 
 ## Other rules
 - Results are compared with `==`, so one that holds a NaN conflicts with itself if it's stored again.
+  0.0 and -0.0 are the same result, as are two Maps in different orders, and the first is kept.
 - A result with an empty trace answers every lookup and conflicts with every other entry. It read no
   input, so only a new map is rid of it.
 - If several stored entries conflict with a trace, the refusal shows one, and which is unspecified.

@@ -86,6 +86,12 @@ test "an input that was read twice is asked for twice" {
   expect dialog(pages, "language=de") == "language? miss"
 }
 
+test "a trace that saw two values for one input blocks a trace that saw just the first" {
+  var pages = Pages.new()
+  pages.insert(reads("language=fr language=de"), "Bonhallo")
+  expect pages.insert(reads("language=fr"), "Bonjour") fails Conflict { agreed: 1, .. }
+}
+
 data Unavailable { input: Text }
 
 test "a lookup passes on its caller's failure" {
@@ -223,6 +229,12 @@ test "results are compared with ==, so a NaN conflicts with itself" {
   expect ratios.insert(reads("sold=0"), 0.0 / 0.0)
   expect ratios.insert(reads("sold=0"), 0.0 / 0.0) fails Conflict { agreed: 1, .. }
   expect ratios.size == 1 and ratios.get(_ => "0") is some(ratio) and ratio.is_nan()
+}
+
+test "of two results that are == but not identical, the first is kept" {
+  var ratios = TraceMap<Text, Text, F64>.new()
+  expect ratios.insert(reads("sold=0"), 0.0) and not ratios.insert(reads("sold=0"), -0.0)
+  expect ratios.get(_ => "0") is some(ratio) and ratio.bits() == 0
 }
 
 test "dropping an input removes just the entries that read it" {
