@@ -56,9 +56,9 @@ as just "Conflict". To keep the message, wrap them in a variant, such as
 `type Value = unset | set(Text)` for an input that may not be set.
 
 `get` and `insert` take one hash lookup or so for each read, and a refusal also copies the stored
-entry. On average, `drop_input` takes time in proportion to the traces that it removes, however large
-the map is. A map's memory goes by the most that it has held at once, and not by how much it has
-dropped.
+entry. On average, `drop_input` takes time in proportion to the traces that it removes, however
+large the map is. A map's memory goes by the most that it has held at once, and not by how much it
+has dropped.
 
 ## What's proved
 - A lookup returns a result only if every input in its trace matches, and never misses an entry
