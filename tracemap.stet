@@ -45,6 +45,14 @@ fn describe<I: Shown, V: Shown, R: Shown>(entry: Entry<I, V, R>) -> LogLine {
   "{entry.reads} => {entry.result}"
 }
 
+// Says that a trace was refused because it saw two values for one input. The input changed while
+// the result was being made, so make it again. `later` is from the earliest read that differed.
+pub data InputChanged<I, V> { input: I, first: V, later: V }
+
+InputChanged<I: Shown, V: Shown> is Shown {
+  fn text(self) -> LogLine { "the trace read {@input} as {@first}, and later as {@later}" }
+}
+
 pub fn TraceMap.new() -> TraceMap<I, V, R> {
   claim result.size == 0
 
@@ -135,13 +143,20 @@ pub fn TraceMap.get<I: Key + Copy + Owned, V: Key + Copy + Owned, R: Owned, E>(
 fn consult<I, V: Owned, E>(input: read I, ask: fn(I) -> V fails E) -> V fails E { ask(input) }
 
 // Stores a result under its trace, and returns false if that entry was already there. It fails, and
-// changes nothing, if a stored entry does something else after identical answers.
+// changes nothing, if the trace saw two values for one input, or else if a stored entry does
+// something else after identical answers.
 pub fn TraceMap.insert<I: Key + Copy + Owned, V: Key + Copy + Owned, R: Equal + Copy + Owned>(
   edit self,
   reads: [Read<I, V>],
   take output: R,
-) -> ignorable Bool fails Conflict<I, V, R> {
+) -> ignorable Bool fails InputChanged<I, V> | Conflict<I, V, R> {
   spec offered = Stored { reads, result: old output }
+
+  // A trace that saw two values for one input is refused for that, whatever the map holds.
+  claim (fails InputChanged) == not holds_still(reads)
+  claim if fails InputChanged { input, first, later } {
+    is_first_change(reads, input, first, later)
+  }
 
   // A refusal shows a stored entry that does conflict, and nothing is accepted that conflicts.
   claim if fails Conflict { refused, stored, agreed } {
@@ -173,6 +188,7 @@ pub fn TraceMap.insert<I: Key + Copy + Owned, V: Key + Copy + Owned, R: Equal + 
     identical(self, old self)
   }
 
+  refuse_changes(reads)
   var link: Link<V>? = none, depth = 0
   while @tree.node_at(link) is some(id) {
     invariant depth <= reads.size and @tree.can_hang(link) and @tree.path_to(link) == reads[..depth]
@@ -220,6 +236,18 @@ pub fn TraceMap.insert<I: Key + Copy + Owned, V: Key + Copy + Owned, R: Equal + 
   true
 }
 
+// Fails at the earliest read that differs from an earlier read of its input.
+fn refuse_changes<I: Key + Copy + Owned, V: Key + Copy + Owned>(trace: [Read<I, V>])
+    fails InputChanged<I, V> {
+  var firsts = Map<I, V>()
+  for seen in trace {
+    first = firsts.get_or_insert(seen.input, seen.value)
+    if first != seen.value {
+      fail InputChanged { input: seen.input, first, later: seen.value }
+    }
+  }
+}
+
 // Removes every entry that read this input, whatever value it saw, and returns how many there were.
 // On average, it takes time in proportion to the length of their traces.
 pub fn TraceMap.drop_input(edit self, input: read I) -> ignorable Size {
@@ -261,6 +289,27 @@ pub spec fn matches<I, V: Equal, E>(reads: [Read<I, V>], ask: fn(I) -> V fails E
 pub spec fn were_answered<I: Equal, V: Equal + Owned>(reads: [Read<I, V>]) -> Bool {
   every seen in reads {
     any consult<I, V>(input, _) returned value { input == seen.input and value == seen.value }
+  }
+}
+
+// Whether a trace saw just one value for each input.
+pub spec fn holds_still<I: Equal, V: Equal>(trace: [Read<I, V>]) -> Bool {
+  every a in trace {
+    every b in trace { a.input != b.input or a.value == b.value }
+  }
+}
+
+// Whether a trace holds still up to a read that sees `later`, for an input that had been `first`.
+pub spec fn is_first_change<I: Equal, V: Equal>(
+  trace: [Read<I, V>],
+  input: I,
+  first: V,
+  later: V,
+) -> Bool {
+  first != later and any at, seen in trace {
+    seen == Read { input, value: later }
+      and holds_still(trace[..at])
+      and trace[..at].has(Read { input, value: first })
   }
 }
 

@@ -80,16 +80,35 @@ test "storing an entry again changes nothing" {
 test "an input that was read twice is asked for twice" {
   var pages = Pages.new()
   pages.insert(reads("language=en language=en"), "Hello")
-  pages.insert(reads("language=fr language=de"), "Bonhallo")
   expect dialog(pages, "language=en") == "language? language? Hello"
-  expect dialog(pages, "language=fr") == "language? language? miss"
   expect dialog(pages, "language=de") == "language? miss"
 }
 
-test "a trace that saw two values for one input blocks a trace that saw just the first" {
+test "a trace that saw two values for one input is refused, and blocks nothing" {
   var pages = Pages.new()
-  pages.insert(reads("language=fr language=de"), "Bonhallo")
-  expect pages.insert(reads("language=fr"), "Bonjour") fails Conflict { agreed: 1, .. }
+  trace = reads(each("language=fr language=de", "language=fr language=de language=fr"))
+  expect pages.insert(trace, "Bonhallo") fails InputChanged {
+    input: "language",
+    first: "fr",
+    later: "de",
+  }
+
+  expect pages.size == 0 and dialog(pages, "language=fr") == "miss"
+  expect pages.insert(reads("language=fr"), "Bonjour")
+  expect dialog(pages, "language=fr") == "language? Bonjour"
+}
+
+test "the earliest read that differs is the one that's refused, ahead of any conflict" {
+  var pages = Pages.new()
+  pages.insert(reads("language=fr"), "Bonjour")
+  trace = reads("theme=dark region=US region=GB theme=light")
+  expect pages.insert(trace, "Howdy") fails InputChanged {
+    input: "region",
+    first: "US",
+    later: "GB",
+  }
+
+  expect pages.size == 1 and dialog(pages, "language=fr") == "language? Bonjour"
 }
 
 data Unavailable { input: Text }
@@ -164,7 +183,7 @@ test "a trace that stops early or reads on is refused, even with the same result
 
 test "a conflict holds both entries, and the stored one stays" {
   var pages = greetings()
-  _ = pages.insert(reads("language=fr"), "Salut") catch conflict {
+  _ = pages.insert(reads("language=fr"), "Salut") catch Conflict(conflict) {
     expect conflict.refused.reads == reads("language=fr") and conflict.refused.result == "Salut"
     expect conflict.stored.reads == reads("language=fr") and conflict.stored.result == "Bonjour"
     expect conflict.agreed == 1
@@ -222,6 +241,45 @@ test "a value can't pass for another read, or start a new line" {
   expect refusal(pages, "", "Hi")
     == "after 0 identical answers, the new entry gives Hi where a stored one reads language: "
       + `["language" = "en, region = US\x0a"] => ""`
+}
+
+test "a changed input's message gives the input and both values" {
+  expect refusal(greetings(), "language=fr region=CA language=de", "Bonhallo")
+    == "the trace read language as fr, and later as de"
+}
+
+test "a changed input's parts are quoted and cut just as a conflict's are" {
+  text = each("en, region = US\n", "", padded("long.", 3000))
+  var pages = Pages.new()
+  pages.insert([], "Hi")
+  conflict = logged_refusal(pages, [], text)
+  part = (conflict.cut_text("gives ").1 else panic("no result is logged")).cut_text(" where").0
+  expect part != text and part.size < 1100
+
+  trace: [Read<Text, Text>] = [Read { input: text, value: text }, Read { input: text, value: "de" }]
+  expect logged_refusal(pages, trace, "Hi")
+    .ends_with("refused: the trace read {part} as {part}, and later as de")
+  expect logged_refusal(pages, trace.reversed(), "Hi")
+    .ends_with("refused: the trace read {part} as de, and later as {part}")
+}
+
+test "a changed input has a message even if the map's results can't be printed" {
+  var images = TraceMap<Text, Text, List<u8>>.new()
+  _ = images.insert(reads("scale=1 scale=2"), [1]) catch InputChanged(change) {
+    expect "{change}" == "the trace read scale as 1, and later as 2"
+    return
+  }
+
+  panic("the entry was accepted")
+}
+
+test "a changed input is held even if its values can't be printed" {
+  var themes = TraceMap<Text, Text?, Int>.new()
+  trace: [Read<Text, Text?>] = [
+    Read { input: "theme", value: none },
+    Read { input: "theme", value: "" },
+  ]
+  expect themes.insert(trace, 1) fails InputChanged { input: "theme", first: none, later: some("") }
 }
 
 test "results are compared with ==, so a NaN conflicts with itself" {

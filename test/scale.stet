@@ -2,7 +2,7 @@
 // that searched the whole tree would take hours.
 
 import tasks
-import tracemap { Read, TraceMap }
+import tracemap { Conflict, Read, TraceMap }
 
 type Numbers = TraceMap<Int, Int, Int>
 
@@ -75,7 +75,7 @@ fn deep() {
     })
 
     check(found == 7 and asked == count, "a long lookup")
-    _ = map.insert([], 7) catch conflict {
+    _ = map.insert([], 7) catch Conflict(conflict) {
       check(conflict.stored.reads == reads, "a long conflict")
       check("{conflict}".ends_with(", 999999 = -999999] => 7"), "a long conflict's message")
     }

@@ -1,10 +1,11 @@
-// Compares the package with a plain list of entries, written from the words of SPEC.md.
+// Compares the package with a plain list of entries, written from the words of SPEC.md and
+// NOTES.md.
 
 import random
-import tracemap { Entry, Read, TraceMap }
+import tracemap { Conflict, Entry, InputChanged, Read, TraceMap }
 
 // With so few inputs and values, traces often overlap.
-type Input = language | region | theme
+type Input = language | region | theme | font | zone | device
 type Reading = Read<Input, u8>
 type Stored = Entry<Input, u8, Bool>
 type Cache = TraceMap<Input, u8, Bool>
@@ -12,8 +13,17 @@ type Cache = TraceMap<Input, u8, Bool>
 // How many values an input has in a run, and so how many answers a question can have.
 type Width = u8 where 2 <= it <= 5
 
+// A path can be only as long as there are inputs, so a run has as many as it can while its contexts
+// are few enough to try them all.
+table input_count(width: Width) -> Int {
+  2    => 6
+  3    => 4
+  else => 3
+}
+
 // Few random traces fit into a tree, so `branch` makes one that's more likely to. It follows a
-// stored trace for a while, gives another answer, and reads on.
+// stored trace for a while, gives another answer, and reads on. If it reads an input again, it sees
+// the same value.
 type Step = insert(Stored) | branch(Fork, Stored) | drop(Input)
 
 // Picks an entry, one of its reads, and one of the values that it didn't see there.
@@ -34,8 +44,23 @@ fn is_conflict(a: Stored, b: Stored) -> Bool {
   }
 }
 
+fn first_value(reads: [Reading], input: Input) -> u8? {
+  reads.first_where(seen => seen.input == input)?.value
+}
+
 fn insert_in_both(edit cache: Cache, edit model: List<Stored>, entry: Stored) {
-  is_new = cache.insert(entry.reads, entry.result) catch conflict {
+  differing = entry.reads.first_where(seen => first_value(entry.reads, seen.input) != seen.value)
+  if differing is some(seen) {
+    _ = cache.insert(entry.reads, entry.result) catch InputChanged { input, first, later } {
+      expect input == seen.input and later == seen.value
+      expect first == first_value(entry.reads, input)
+      return
+    }
+
+    panic("a trace that saw two values was accepted")
+  }
+
+  is_new = cache.insert(entry.reads, entry.result) catch Conflict(conflict) {
     expect conflict.refused == entry and model.has(conflict.stored)
     expect is_conflict(entry, conflict.stored)
     expect conflict.agreed == shared_reads(entry, conflict.stored)
@@ -47,8 +72,17 @@ fn insert_in_both(edit cache: Cache, edit model: List<Stored>, entry: Stored) {
   model.push_unique(entry)
 }
 
+fn narrowed_input(input: Input, width: Width) -> Input {
+  Input.all[Int(input) % input_count(width)]
+}
+
 fn narrowed(entry: Stored, width: Width) -> Stored {
-  Stored { ..entry, reads: entry.reads.map(seen => Reading { ..seen, value: seen.value % width }) }
+  reads = entry.reads.map(seen => Reading {
+    input: narrowed_input(seen.input, width),
+    value: seen.value % width,
+  })
+
+  Stored { ..entry, reads }
 }
 
 fn branched(model: [Stored], fork: Fork, rest: Stored, width: Width) -> Stored {
@@ -58,7 +92,11 @@ fn branched(model: [Stored], fork: Fork, rest: Stored, width: Width) -> Stored {
   turn = Int(fork.at) % reads.size
   reads.truncate(turn + 1)
   reads[turn].value = (reads[turn].value + 1 + fork.answer % (width - 1)) % width
-  Stored { reads: reads + rest.reads, result: rest.result }
+  for seen in rest.reads {
+    reads.push(Reading { ..seen, value: first_value(reads, seen.input) else seen.value })
+  }
+
+  Stored { reads, result: rest.result }
 }
 
 // `answer` is given the number of questions so far, and the input. If it returns none, `ask` fails.
@@ -90,15 +128,11 @@ fn check_lookup(cache: Cache, model: [Stored], answer: fn(Int, Input) -> u8?) {
 
 data NoAnswer {}
 
-// Tries every context that holds still. Then it gives one entry's values in turn, which may differ
-// for the same input, and at each turn tries failing and every other answer.
+// Tries every context that holds still. Then it gives one entry's values in turn, and at each turn
+// tries failing and every other answer.
 fn check_lookups(cache: Cache, model: [Stored], width: Width) {
-  for language in 0..width {
-    for region in 0..width {
-      for theme in 0..width {
-        check_lookup(cache, model, (_, input) => [language, region, theme][Int(input)])
-      }
-    }
+  for digits in 0..Int(width).pow(input_count(width)) {
+    check_lookup(cache, model, (_, input) => u8(digits / Int(width).pow(Int(input)) % width))
   }
 
   newest = model.last() else return
@@ -120,7 +154,8 @@ fn run(steps: [Step], width: Width) {
       :branch(fork, rest) => {
         insert_in_both(edit cache, edit model, branched(model, fork, narrowed(rest, width), width))
       }
-      :drop(input) => {
+      :drop(drawn) => {
+        input = narrowed_input(drawn, width)
         size_before = model.size
         model.retain(entry => entry.reads.all(seen => seen.input != input))
         expect cache.drop_input(input) == size_before - model.size
@@ -141,19 +176,19 @@ fn long_run(seed: Int) -> List<Step> {
   var rng = random.new(seed), steps = List<Step>()
   for _ in 0..400 {
     reads = List.filled_by(1 + rng.below(2), _ => Reading {
-      input: Input.all[rng.below(3)],
+      input: any_input(edit rng),
       value: any_byte(edit rng),
     })
 
     entry = Stored { reads, result: rng.below(2) == 0 }
     fork = Fork { entry: any_byte(edit rng), at: any_byte(edit rng), answer: any_byte(edit rng) }
-    steps.push(
-      if rng.below(40) == 0 { :drop(Input.all[rng.below(3)]) } else { :branch(fork, entry) }
-    )
+    steps.push(if rng.below(40) == 0 { :drop(any_input(edit rng)) } else { :branch(fork, entry) })
   }
 
   steps
 }
+
+fn any_input(edit rng: random.Rng) -> Input { Input.all[rng.below(Input.all.size)] }
 
 fn any_byte(edit rng: random.Rng) -> u8 { u8(rng.below(256)) }
 
