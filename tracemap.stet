@@ -22,8 +22,9 @@ pub type TraceMap<I: Key + Copy + Owned, V: Key + Copy + Owned, R: Owned> {
   claim every id: NodeId { identical(@entries.get(id), @tree.entry(id)) }
   claim @tree.has_no_dead_ends()
 
-// Says why an entry was refused. Its first `agreed` reads are those of the stored entry, and then
-// the two part ways. If several stored entries conflict with it, this is one of them.
+// Says that an entry was refused for a stored one. With its repeats left out, its first `agreed`
+// reads are those of the stored entry, and then the two part ways. If several stored entries
+// conflict with it, this is one of them.
 pub data Conflict<I, V, R> { refused: Entry<I, V, R>, stored: Entry<I, V, R>, agreed: Size }
 
 // A log cuts each Text short. As a LogLine, the message is cut one input, value or result at a
@@ -142,25 +143,25 @@ pub fn TraceMap.get<I: Key + Copy + Owned, V: Key + Copy + Owned, R: Owned, E>(
 // A claim can't name the calls of a closure, so `get` makes them through this.
 fn consult<I, V: Owned, E>(input: read I, ask: fn(I) -> V fails E) -> V fails E { ask(input) }
 
-// Stores a result under its trace, and returns false if that entry was already there. It fails, and
-// changes nothing, if the trace saw two values for one input, or else if a stored entry does
-// something else after identical answers.
+// Stores a result under its trace, less any repeated reads, and returns false if that entry was
+// already there. It fails, and changes nothing, if the trace saw two values for one input, or else
+// if a stored entry does something else after identical answers.
 pub fn TraceMap.insert<I: Key + Copy + Owned, V: Key + Copy + Owned, R: Equal + Copy + Owned>(
   edit self,
-  reads: [Read<I, V>],
+  trace: [Read<I, V>],
   take output: R,
 ) -> ignorable Bool fails InputChanged<I, V> | Conflict<I, V, R> {
-  spec offered = Stored { reads, result: old output }
+  spec offered = Stored { reads: without_repeats(trace), result: old output }
 
   // A trace that saw two values for one input is refused for that, whatever the map holds.
-  claim (fails InputChanged) == not holds_still(reads)
+  claim (fails InputChanged) == not holds_still(trace)
   claim if fails InputChanged { input, first, later } {
-    is_first_change(reads, input, first, later)
+    is_first_change(trace, input, first, later)
   }
 
   // A refusal shows a stored entry that does conflict, and nothing is accepted that conflicts.
   claim if fails Conflict { refused, stored, agreed } {
-    refused.reads == reads
+    refused.reads == offered.reads
       and identical(refused.result, old output)
       and any _, entry in old @entries {
         entry.reads == stored.reads
@@ -171,13 +172,13 @@ pub fn TraceMap.insert<I: Key + Copy + Owned, V: Key + Copy + Owned, R: Equal + 
 
   claim if succeeds {
     every _, entry in old @entries {
-      every agreed in 0..=reads.size { not conflicts_after(agreed, offered, entry) }
+      every agreed in 0..=offered.reads.size { not conflicts_after(agreed, offered, entry) }
     }
   }
 
   // The entry is added if it's new, and nothing else changes.
   claim if succeeds {
-    result == every _, entry in old @entries { entry.reads != reads }
+    result == every _, entry in old @entries { entry.reads != offered.reads }
   }
 
   claim if succeeds and result {
@@ -188,7 +189,7 @@ pub fn TraceMap.insert<I: Key + Copy + Owned, V: Key + Copy + Owned, R: Equal + 
     identical(self, old self)
   }
 
-  refuse_changes(reads)
+  reads = shorten(trace)
   var link: Link<V>? = none, depth = 0
   while @tree.node_at(link) is some(id) {
     invariant depth <= reads.size and @tree.can_hang(link) and @tree.path_to(link) == reads[..depth]
@@ -236,16 +237,21 @@ pub fn TraceMap.insert<I: Key + Copy + Owned, V: Key + Copy + Owned, R: Equal + 
   true
 }
 
-// Fails at the earliest read that differs from an earlier read of its input.
-fn refuse_changes<I: Key + Copy + Owned, V: Key + Copy + Owned>(trace: [Read<I, V>])
+// Returns the first read of each input, in order. It fails at the earliest read that differs from
+// one of those.
+fn shorten<I: Key + Copy + Owned, V: Key + Copy + Owned>(trace: [Read<I, V>]) -> List<Read<I, V>>
     fails InputChanged<I, V> {
-  var firsts = Map<I, V>()
+  var reads = List<Read<I, V>>(), positions = Map<I, Size>()
   for seen in trace {
-    first = firsts.get_or_insert(seen.input, seen.value)
-    if first != seen.value {
-      fail InputChanged { input: seen.input, first, later: seen.value }
+    at = positions.get_or_insert(seen.input, reads.size)
+    if at == reads.size {
+      reads.push(seen)
+    } else if reads[at].value != seen.value {
+      fail InputChanged { input: seen.input, first: reads[at].value, later: seen.value }
     }
   }
+
+  reads
 }
 
 // Removes every entry that read this input, whatever value it saw, and returns how many there were.
@@ -290,6 +296,13 @@ pub spec fn were_answered<I: Equal, V: Equal + Owned>(reads: [Read<I, V>]) -> Bo
   every seen in reads {
     any consult<I, V>(input, _) returned value { input == seen.input and value == seen.value }
   }
+}
+
+// A trace, less each read that it had already made.
+pub spec fn without_repeats<I: Equal, V: Equal>(trace: [Read<I, V>]) -> [Read<I, V>] {
+  last = trace.last() else return []
+  earlier = trace[..trace.size - 1]
+  if earlier.has(last) { without_repeats(earlier) } else { without_repeats(earlier) + [last] }
 }
 
 // Whether a trace saw just one value for each input.

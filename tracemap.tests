@@ -77,11 +77,46 @@ test "storing an entry again changes nothing" {
   expect pages.size == 3
 }
 
-test "an input that was read twice is asked for twice" {
+// A French page whose renderer read the language three times.
+fn canadian() -> Pages {
   var pages = Pages.new()
-  pages.insert(reads("language=en language=en"), "Hello")
-  expect dialog(pages, "language=en") == "language? language? Hello"
-  expect dialog(pages, "language=de") == "language? miss"
+  expect pages.insert(reads("language=fr language=fr region=CA language=fr"), "Bonjour")
+  pages
+}
+
+test "an input that was read several times is asked for once, in its first place" {
+  pages = canadian()
+  expect pages.size == 1
+  expect dialog(pages, "language=fr region=CA") == "language? region? Bonjour"
+  expect dialog(pages, "language=fr region=BE") == "language? region? miss"
+}
+
+test "an entry that differs only in its repeats was already there" {
+  var pages = canadian()
+  expect not pages.insert(reads("language=fr region=CA"), "Bonjour")
+  expect not pages.insert(reads("language=fr region=CA region=CA"), "Bonjour")
+  expect pages.size == 1
+}
+
+test "a conflict's entries and its count leave out repeats" {
+  (given, page, shortened, agreed) = each(
+    ("language=fr language=fr region=CA", "Salut", "language=fr region=CA", 2),
+    ("language=fr language=fr", "Bonjour", "language=fr", 1),
+  )
+  var pages = canadian()
+  _ = pages.insert(reads(given), page) catch Conflict(conflict) {
+    expect conflict.refused.reads == reads(shortened) and conflict.agreed == agreed
+    expect conflict.stored.reads == reads("language=fr region=CA")
+    return
+  }
+
+  panic("the entry was accepted")
+}
+
+test "two inputs that have the same value aren't repeats" {
+  var pages = Pages.new()
+  pages.insert(reads("language=fr region=fr"), "Bonjour")
+  expect dialog(pages, "language=fr region=be") == "language? region? miss"
 }
 
 test "a trace that saw two values for one input is refused, and blocks nothing" {
@@ -322,6 +357,15 @@ test "an input is dropped wherever it was read, and an entry counts once" {
   expect dialog(pages, "a=1") == "a? miss"
   expect dialog(pages, "a=2 b=1") == "a? b? miss"
   expect dialog(pages, "a=2 b=2") == "a? b? never"
+}
+
+test "entries that had repeats are dropped like any others" {
+  var pages = Pages.new()
+  pages.insert(reads("language=en region=US language=en region=US"), "Howdy")
+  pages.insert(reads("language=fr language=fr"), "Bonjour")
+  expect pages.drop_input("region") == 1
+  expect dialog(pages, "language=en") == "language? miss"
+  expect pages.drop_input("language") == 1 and pages.size == 0
 }
 
 test "a result that read nothing survives every drop" {

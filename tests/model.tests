@@ -48,19 +48,21 @@ fn first_value(reads: [Reading], input: Input) -> u8? {
   reads.first_where(seen => seen.input == input)?.value
 }
 
-fn insert_in_both(edit cache: Cache, edit model: List<Stored>, entry: Stored) {
-  differing = entry.reads.first_where(seen => first_value(entry.reads, seen.input) != seen.value)
+fn insert_in_both(edit cache: Cache, edit model: List<Stored>, given: Stored) {
+  differing = given.reads.first_where(seen => first_value(given.reads, seen.input) != seen.value)
   if differing is some(seen) {
-    _ = cache.insert(entry.reads, entry.result) catch InputChanged { input, first, later } {
+    _ = cache.insert(given.reads, given.result) catch InputChanged { input, first, later } {
       expect input == seen.input and later == seen.value
-      expect first == first_value(entry.reads, input)
+      expect first == first_value(given.reads, input)
       return
     }
 
     panic("a trace that saw two values was accepted")
   }
 
-  is_new = cache.insert(entry.reads, entry.result) catch Conflict(conflict) {
+  var entry = Stored { reads: [], result: given.result }
+  for seen in given.reads { entry.reads.push_unique(seen) }
+  is_new = cache.insert(given.reads, given.result) catch Conflict(conflict) {
     expect conflict.refused == entry and model.has(conflict.stored)
     expect is_conflict(entry, conflict.stored)
     expect conflict.agreed == shared_reads(entry, conflict.stored)

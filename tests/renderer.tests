@@ -35,7 +35,12 @@ test "a renderer is never refused, and a hit is what it would render now" {
 
     context = List.filled_by(input_count, _ => rng.below(value_count))
     fresh = render(seed, context, versions)
-    cached = pages.get(input => context[input])
+    var asked = Set<Int>()
+    cached = pages.get(input => {
+      expect asked.add(input)  // A renderer may read an input twice, but a lookup never does.
+      context[input]
+    })
+
     expect cached is none or cached == fresh.result
     expect pages.insert(fresh.reads, fresh.result) == (cached is none)
 
