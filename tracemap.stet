@@ -241,7 +241,7 @@ pub fn TraceMap.insert<I: Key + Copy + Owned, V: Key + Copy + Owned, R: Equal + 
 // one of those.
 fn shorten<I: Key + Copy + Owned, V: Key + Copy + Owned>(trace: [Read<I, V>]) -> List<Read<I, V>>
     fails InputChanged<I, V> {
-  var reads = List<Read<I, V>>(), positions = Map<I, Size>()
+  var reads = List<Read<I, V>>(), positions = Map<read I, Size>()
   for seen in trace {
     at = positions.get_or_insert(seen.input, reads.size)
     if at == reads.size {
