@@ -2,7 +2,7 @@
 // that searched the whole tree would take hours.
 
 import tasks
-import tracemap { Conflict, Read, TraceMap }
+import tracemap { Conflict, InputChanged, Read, TraceMap }
 
 type Numbers = TraceMap<Int, Int, Int>
 
@@ -84,12 +84,42 @@ fn deep() {
   })
 }
 
-// This takes a second or two. The limit leaves room for a slow machine, and none for quadratic
+fn repetitive() {
+  reads = List.filled_by(count, n => Read { input: n % 3, value: -(n % 3) })
+  timed("store and find a million reads of three inputs", () => {
+    var map = Numbers.new(), asked = List<Int>()
+    map.insert(reads, 7)
+    found = map.get(input => {
+      asked.push(input)
+      -input
+    })
+
+    check(found == 7 and asked == [0, 1, 2], "a lookup of a repetitive trace")
+  })
+}
+
+fn changed_at_the_end() {
+  var reads = List.filled_by(count, n => Read { input: n, value: -n })
+  reads.push(Read { input: 0, value: 1 })
+  timed("refuse a trace whose first input changes a million reads later", () => {
+    var map = Numbers.new()
+    _ = map.insert(reads, 7) catch InputChanged { input, first, later } {
+      check(input == 0 and first == 0 and later == 1 and map.size == 0, "a late change")
+      return
+    }
+
+    panic("a late change was accepted")
+  })
+}
+
+// This takes a few seconds. The limit leaves room for a slow machine, and none for quadratic
 // work.
 fn main() {
   tasks.isolated(limits: tasks.Limits { cpu: :total(40s) }, () => {
     bushy()
     wide()
     deep()
+    repetitive()
+    changed_at_the_end()
   })
 }

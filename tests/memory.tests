@@ -31,6 +31,20 @@ test "a question that loses most of its answers gives up their room" {
   expect size == 300
 }
 
+// With their repeats, these traces have a million reads, which would take 16 MB even in a list.
+test "an entry takes no room for its repeats" {
+  size = tasks.isolated(limits: tasks.Limits { memory: 8 << 20 }, () => {
+    var pages = Numbers.new()
+    for n in 0..5000 {
+      pages.insert([saw(site, n)] + List.filled(200, saw(user, 0)) + [saw(session, 0)], n)
+    }
+
+    pages.size
+  })
+
+  expect size == 5000
+}
+
 // Which entries agree on an input or a value: the whole map's, one round's, or no two.
 type Scope = map | round | entry
 
