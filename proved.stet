@@ -4,7 +4,9 @@
 // The claims about panics and ending are here, and not in a `must` line of the package, because
 // that would have every user's build prove them again.
 
-import ./tracemap { Entry, Read, TraceMap }
+import ./tracemap {
+  Entry, InputChanged, Read, Stored, TraceMap, conflicts_after, holds_still, without_repeats,
+}
 
 pub type Pages = TraceMap<Text, Text, Text>
 
@@ -62,6 +64,17 @@ pub fn look_up_by_asking(pages: Pages, known: Context) -> Str? {
     }
   }
 
+  // No input is asked for twice. The first of these is only there to prove the second.
+  claim before answer(_, _) {
+    every answer(_, earlier) returned _ {
+      any tracemap.consult<Text, Text>(asked, _) returned _ { asked == earlier }
+    }
+  }
+
+  claim before answer(_, input) {
+    every answer(_, earlier) returned _ { earlier != input }
+  }
+
   // It leaves no question out: when it stops, no entry that has matched so far reads on.
   claim if succeeds {
     every _, entry in pages.entries {
@@ -100,7 +113,20 @@ pub fn store_then_look_up(
     result == page
   }
 
+  // A trace that some context agrees with is never sent back to be rendered again.
+  claim if fails InputChanged(_) {
+    any seen in reads { (context.get(seen.input) else "") != seen.value }
+  }
+
   pages.insert(reads, page)
+  prove any _, entry in pages.entries {
+    entry.reads == without_repeats(reads) and entry.result == page
+  }
+
+  prove if every seen in reads { (context.get(seen.input) else "") == seen.value } {
+    every seen in without_repeats(reads) { (context.get(seen.input) else "") == seen.value }
+  }
+
   try look_up(pages, context)
 }
 
@@ -120,17 +146,44 @@ pub fn store_among_others(
   pages.insert(reads, page)
 }
 
-// Good work isn't turned away: two traces that part at an answer are both accepted, whatever they
-// go on to read or give.
+// Good work isn't turned away: two traces that hold still and part at an answer are both accepted,
+// whatever they repeat, or go on to read or give.
 pub fn store_both(a: Entry<Text, Text, Text>, b: Entry<Text, Text, Text>, at: Size) -> Pages {
   require at < a.reads.size and at < b.reads.size and a.reads[..at] == b.reads[..at]
   require a.reads[at].input == b.reads[at].input and a.reads[at].value != b.reads[at].value
+  proved require holds_still(a.reads) and holds_still(b.reads)
   claim succeeds and result.size == 2
+
+  prove not a.reads[..at].has(a.reads[at]) and not b.reads[..at].has(b.reads[at])
+  proof keeps_its_place(a.reads, at)
+  proof keeps_its_place(b.reads, at)
+  spec shared = without_repeats(a.reads[..at])
+  spec x = without_repeats(a.reads)
+  spec y = without_repeats(b.reads)
+  prove x[..shared.size] == y[..shared.size]
+    and x[shared.size] == a.reads[at]
+    and y[shared.size] == b.reads[at]
+  prove every agreed in 0..=y.size {
+    not conflicts_after(
+      agreed,
+      Stored { reads: y, result: b.result },
+      Stored { reads: x, result: a.result },
+    )
+  }
 
   var pages = Pages.new()
   pages.insert(a.reads, a.result)
   pages.insert(b.reads, b.result)
   pages
+}
+
+// A read that isn't a repeat stays where it was, whatever is read after it.
+proof fn keeps_its_place(trace: [Read<Text, Text>], at: Int) {
+  require 0 <= at < trace.size and not trace[..at].has(trace[at])
+  claim (without_repeats(trace[..at]) + [trace[at]]).is_prefix_of(without_repeats(trace))
+  decreases trace.size
+
+  if at < trace.size - 1 { keeps_its_place(trace[..trace.size - 1], at) }
 }
 
 // Nothing stale is served: once an input has been dropped, no answer depends on it.
@@ -157,7 +210,12 @@ pub fn store_then_drop(
   claim if succeeds { look_up(pages, context) == page }
 
   pages.insert(reads, page)
-  prove any _, entry in pages.entries { entry.reads == reads and entry.result == page }
+  prove any _, entry in pages.entries {
+    entry.reads == without_repeats(reads) and entry.result == page
+  }
+
   pages.drop_input(input)
-  prove any _, entry in pages.entries { entry.reads == reads and entry.result == page }
+  prove any _, entry in pages.entries {
+    entry.reads == without_repeats(reads) and entry.result == page
+  }
 }

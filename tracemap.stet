@@ -21,6 +21,8 @@ pub type TraceMap<I: Key + Copy + Owned, V: Key + Copy + Owned, R: Owned> {
   claim @size == @entries.size()
   claim every id: NodeId { identical(@entries.get(id), @tree.entry(id)) }
   claim @tree.has_no_dead_ends()
+  // No stored trace has an input twice.
+  claim every _, entry in @entries { reads_each_once(entry.reads) }
 
 // Says that an entry was refused for a stored one. With its repeats left out, its first `agreed`
 // reads are those of the stored entry, and then the two part ways. If several stored entries
@@ -92,6 +94,11 @@ pub fn TraceMap.get<I: Key + Copy + Owned, V: Key + Copy + Owned, R: Owned, E>(
     }
   } except [ask]
 
+  // It never asks for the same input twice.
+  claim before consult<I, V>(input, _) {
+    every consult<I, V>(earlier, _) returned _ { earlier != input }
+  } except [ask]
+
   prove every leaf, _ in @entries { @tree.root is not none } by { @tree.has_root(leaf) }
   var id = try @tree.root
   loop {
@@ -101,6 +108,10 @@ pub fn TraceMap.get<I: Key + Copy + Owned, V: Key + Copy + Owned, R: Owned, E>(
     invariant @tree.has(id)
       and consult.calls.size == @tree.node(id).path.size
       and were_answered<I, V>(@tree.node(id).path)
+    invariant @tree.has(id) and every consult<I, V>(earlier, _) returned _ {
+      any seen in @tree.node(id).path { seen.input == earlier }
+    }
+
     invariant every _, entry in @entries {
       if matches(entry.reads.first_items(@tree.node(id).path.size), ask) {
         @tree.node(id).path.is_prefix_of(entry.reads)
@@ -241,8 +252,20 @@ pub fn TraceMap.insert<I: Key + Copy + Owned, V: Key + Copy + Owned, R: Equal + 
 // one of those.
 fn shorten<I: Key + Copy + Owned, V: Key + Copy + Owned>(trace: [Read<I, V>]) -> List<Read<I, V>>
     fails InputChanged<I, V> {
+  claim fails == not holds_still(trace)
+  claim if fails InputChanged { input, first, later } {
+    is_first_change(trace, input, first, later)
+  }
+
+  claim if succeeds { result == without_repeats(trace) and reads_each_once(result) }
+
   var reads = List<Read<I, V>>(), positions = Map<read I, Size>()
-  for seen in trace {
+  for done, seen in trace {
+    invariant reads == without_repeats(trace[..done])
+    invariant holds_still(trace[..done])
+    invariant every at, kept in reads { positions.get(kept.input) == at }
+    invariant every input, at in positions { at < reads.size and reads[at].input == input }
+
     at = positions.get_or_insert(seen.input, reads.size)
     if at == reads.size {
       reads.push(seen)
@@ -300,9 +323,19 @@ pub spec fn were_answered<I: Equal, V: Equal + Owned>(reads: [Read<I, V>]) -> Bo
 
 // A trace, less each read that it had already made.
 pub spec fn without_repeats<I: Equal, V: Equal>(trace: [Read<I, V>]) -> [Read<I, V>] {
+  claim every seen in result { trace.has(seen) }
+  claim every seen in trace { result.has(seen) }
+
   last = trace.last() else return []
   earlier = trace[..trace.size - 1]
   if earlier.has(last) { without_repeats(earlier) } else { without_repeats(earlier) + [last] }
+}
+
+// Whether no input is in a trace twice.
+pub spec fn reads_each_once<I: Equal, V>(reads: [Read<I, V>]) -> Bool {
+  every j in 0..reads.size {
+    every i in 0..j { reads[i].input != reads[j].input }
+  }
 }
 
 // Whether a trace saw just one value for each input.
