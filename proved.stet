@@ -154,22 +154,11 @@ pub fn store_both(a: Entry<Text, Text, Text>, b: Entry<Text, Text, Text>, at: Si
   proved require holds_still(a.reads) and holds_still(b.reads)
   claim succeeds and result.size == 2
 
-  prove not a.reads[..at].has(a.reads[at]) and not b.reads[..at].has(b.reads[at])
   proof keeps_its_place(a.reads, at)
   proof keeps_its_place(b.reads, at)
-  spec shared = without_repeats(a.reads[..at])
-  spec x = without_repeats(a.reads)
-  spec y = without_repeats(b.reads)
-  prove x[..shared.size] == y[..shared.size]
-    and x[shared.size] == a.reads[at]
-    and y[shared.size] == b.reads[at]
-  prove every agreed in 0..=y.size {
-    not conflicts_after(
-      agreed,
-      Stored { reads: y, result: b.result },
-      Stored { reads: x, result: a.result },
-    )
-  }
+  spec first = Stored { reads: without_repeats(a.reads), result: a.result }
+  spec second = Stored { reads: without_repeats(b.reads), result: b.result }
+  prove every agreed in 0..=second.reads.size { not conflicts_after(agreed, second, first) }
 
   var pages = Pages.new()
   pages.insert(a.reads, a.result)
