@@ -176,15 +176,15 @@ test "it agrees with a plain list of entries" (steps: List<Step>, width: Width) 
 // Generated steps drop too often to grow a large tree, so these mostly branch.
 fn long_run(seed: Int) -> List<Step> {
   var rng = random.new(seed), steps = List<Step>()
-  for _ in 0..400 {
-    reads = List.filled_by(1 + rng.below(2), _ => Reading {
+  for _ in 0..600 {
+    reads = List.filled_by(1 + rng.below(5), _ => Reading {
       input: any_input(edit rng),
       value: any_byte(edit rng),
     })
 
     entry = Stored { reads, result: rng.below(2) == 0 }
     fork = Fork { entry: any_byte(edit rng), at: any_byte(edit rng), answer: any_byte(edit rng) }
-    steps.push(if rng.below(40) == 0 { :drop(any_input(edit rng)) } else { :branch(fork, entry) })
+    steps.push(if rng.below(130) == 0 { :drop(any_input(edit rng)) } else { :branch(fork, entry) })
   }
 
   steps
