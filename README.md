@@ -57,7 +57,7 @@ that no read is left out.
 | Call | What it does |
 |-|-|
 | `get(ask)` | Calls `ask` for one input at a time, and returns the result, or none for a miss. `ask` may use ports, and if it fails, so does `get`. |
-| `insert(trace, result)` | Stores an entry, less any repeated reads. Returns false if it was already there. Fails with an `InputChanged` if the trace saw two values for one input, or else with a `Conflict` if a stored entry does something else after identical answers. |
+| `insert(reads, result)` | Stores an entry, less any repeated reads. Returns false if it was already there. Fails with an `InputChanged` if the trace saw two values for one input, or else with a `Conflict` if a stored entry does something else after identical answers. |
 | `drop_input(input)` | Removes every entry that read the input, whatever value it saw, and returns how many there were. |
 | `size` | The number of entries. |
 

@@ -159,15 +159,15 @@ fn consult<I, V: Owned, E>(input: read I, ask: fn(I) -> V fails E) -> V fails E 
 // if a stored entry does something else after identical answers.
 pub fn TraceMap.insert<I: Key + Copy + Owned, V: Key + Copy + Owned, R: Equal + Copy + Owned>(
   edit self,
-  trace: [Read<I, V>],
+  reads: [Read<I, V>],
   take output: R,
 ) -> ignorable Bool fails InputChanged<I, V> | Conflict<I, V, R> {
-  spec offered = Stored { reads: without_repeats(trace), result: old output }
+  spec offered = Stored { reads: without_repeats(reads), result: old output }
 
   // A trace that saw two values for one input is refused for that, whatever the map holds.
-  claim (fails InputChanged) == not holds_still(trace)
+  claim (fails InputChanged) == not holds_still(reads)
   claim if fails InputChanged { input, first, later } {
-    is_first_change(trace, input, first, later)
+    is_first_change(reads, input, first, later)
   }
 
   // A refusal shows a stored entry that does conflict, and nothing is accepted that conflicts.
@@ -200,47 +200,49 @@ pub fn TraceMap.insert<I: Key + Copy + Owned, V: Key + Copy + Owned, R: Equal + 
     identical(self, old self)
   }
 
-  reads = shorten(trace)
+  shortened = shorten(reads)
   var link: Link<V>? = none, depth = 0
   while @tree.node_at(link) is some(id) {
-    invariant depth <= reads.size and @tree.can_hang(link) and @tree.path_to(link) == reads[..depth]
-    decreases reads.size - depth
+    invariant depth <= shortened.size
+      and @tree.can_hang(link)
+      and @tree.path_to(link) == shortened[..depth]
+    decreases shortened.size - depth
 
     match @tree.node(id).content {
-      :leaf(stored) if depth == reads.size and stored == output => {
-        prove @entries.get(id) is some(same) and same.reads == reads
+      :leaf(stored) if depth == shortened.size and stored == output => {
+        prove @entries.get(id) is some(same) and same.reads == shortened
         prove every other, entry in @entries {
-          every agreed in 0..=reads.size { not conflicts_after(agreed, offered, entry) }
+          every agreed in 0..=shortened.size { not conflicts_after(agreed, offered, entry) }
         } by {
           if other != id { @tree.parts_at_an_answer(id, other, agreed) }
         }
 
         return false
       }
-      :question(input) if depth < reads.size and input == reads[depth].input => {
-        link = Link { question: id, answer: reads[depth].value }
+      :question(input) if depth < shortened.size and input == shortened[depth].input => {
+        link = Link { question: id, answer: shortened[depth].value }
         depth += 1
       }
       else => {
         rival = @tree.leaf_under(id)
         proof @tree.passes_through(id, rival)
-        prove @tree.node(id).path == reads[..depth]
+        prove @tree.node(id).path == shortened[..depth]
         prove @entries.get(rival) is some(entry) and conflicts_after(depth, offered, entry)
-        refused = Entry<I, V, R> { reads, result: output }
+        refused = Entry<I, V, R> { reads: shortened, result: output }
         fail Conflict { refused, stored: @tree.entry_at(rival), agreed: depth }
       }
     }
   }
 
-  leaf = @tree.graft(link, reads[depth..], output)
+  leaf = @tree.graft(link, shortened[depth..], output)
   @entries = proof_only(@entries.with_entry(leaf, offered))
   @size += 1
-  prove every other, entry in old @entries { entry.reads != reads } by {
-    @tree.parts_at_an_answer(leaf, other, reads.size)
+  prove every other, entry in old @entries { entry.reads != shortened } by {
+    @tree.parts_at_an_answer(leaf, other, shortened.size)
   }
 
   prove every other, entry in old @entries {
-    every agreed in 0..=reads.size { not conflicts_after(agreed, offered, entry) }
+    every agreed in 0..=shortened.size { not conflicts_after(agreed, offered, entry) }
   } by {
     @tree.parts_at_an_answer(leaf, other, agreed)
   }
