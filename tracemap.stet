@@ -229,7 +229,8 @@ pub fn TraceMap.insert<I: Key + Copy + Owned, V: Key + Copy + Owned, R: Equal + 
         prove @tree.node(id).path == shortened[..depth]
         prove @entries.get(rival) is some(entry) and conflicts_after(depth, offered, entry)
         refused = Entry<I, V, R> { reads: shortened, result: output }
-        fail Conflict { refused, stored: @tree.entry_at(rival), agreed: depth }
+        stored = Entry<I, V, R> { reads: @tree.trace_to(rival), result: @tree.result_at(rival) }
+        fail Conflict { refused, stored, agreed: depth }
       }
     }
   }
@@ -298,7 +299,7 @@ pub fn TraceMap.drop_input(edit self, input: read I) -> ignorable Size {
 
     leaf = @tree.leaf_under(question)
     proof @tree.passes_through(question, leaf)
-    @tree.prune(leaf)
+    _ = @tree.prune(leaf)
     @entries = proof_only(@entries.without(leaf))
     @size -= 1
   }

@@ -176,8 +176,8 @@ pub fn Tree.graft(edit self, start: Link<V>?, reads: [Read<I, V>], take output: 
   @add(link, :leaf(output))
 }
 
-// Removes a node that has no children, and returns the question that it hung from.
-fn Tree.remove(edit self, id: NodeId) -> NodeId? {
+// Removes a node that has no children, and returns it.
+fn Tree.remove(edit self, id: NodeId) -> Node<I, V, R> {
   proved require @has(id) and @node(id).children.is_empty()
 
   node = @slots[id].take() else never
@@ -191,13 +191,13 @@ fn Tree.remove(edit self, id: NodeId) -> NodeId? {
 
   link = node.link else {
     @root = none
-    return none
+    return node
   }
 
   edit parent = occupant(edit @slots, link.question)
   parent.children.swap_remove(link.answer)
   if should_shrink(parent.children.size, edit parent.peak) { parent.children.shrink_to_fit() }
-  link.question
+  node
 }
 
 // A hash table keeps the room of what's removed from it, and no other table can use that. So this
@@ -209,27 +209,30 @@ fn should_shrink(size: Size, edit peak: Size) -> Bool {
   is_sparse
 }
 
-// Removes a leaf, and the questions that led only to it. If one of those stayed, lookups would ask
-// it in vain, and it would block traces that no entry conflicts with.
-pub fn Tree.prune(edit self, leaf: NodeId) {
+// Removes a leaf and returns its result. The questions that led only to it go too. If one of those
+// stayed, lookups would ask it in vain, and it would block traces that no entry conflicts with.
+pub fn Tree.prune(edit self, leaf: NodeId) -> R {
   proved require @entry(leaf) is not none and @has_no_dead_ends()
+  claim (old self).entry(leaf) is some(entry) and identical(entry.result, result)
   claim @entry(leaf) is none and @has_no_dead_ends()
   claim every other: NodeId {
     other == leaf or identical(@entry(other), (old self).entry(other))
   }
 
-  var id = leaf
-  loop {
-    // The node that goes next has no children, and is the only one that can be a dead end.
-    invariant @has(id)
-      and @node(id).children.is_empty()
-      and every other: NodeId { other == id or not @is_dead_end(other) }
-    invariant id == leaf or (@entry(id) is none and @entry(leaf) is none)
-    decreases @node(id).path.size
+  node = @remove(leaf)
+  var above = node.link?.question
+  while above is some(id) and @node(id).children.is_empty() {
+    // The question above what went last is the only node that can be a dead end.
+    invariant if above is some(next) { @has(next) and @entry(next) is none }
+    invariant every other: NodeId { above == other or not @is_dead_end(other) }
+    invariant @entry(leaf) is none
+    decreases if above is some(next) { @node(next).path.size + 1 } else { 0 }
 
-    id = @remove(id) else return
-    if not @node(id).children.is_empty() { return }
+    above = @remove(id).link?.question
   }
+
+  :leaf(output) = take node.content else panic("only a leaf is pruned")
+  output
 }
 
 // Returns one of the questions that ask for an input, if there are any.
@@ -268,17 +271,18 @@ pub fn Tree.leaf_under(self, top: NodeId) -> NodeId {
   id
 }
 
-// Returns a copy of a leaf's result, with the trace that leads to it.
-pub fn Tree.entry_at<I: Key + Copy + Owned, V: Key + Copy + Owned, R: Copy + Owned>(
-  self,
-  leaf: NodeId,
-) -> Entry<I, V, R> {
+pub fn Tree.result_at(self, leaf: NodeId) -> read R {
   proved require @entry(leaf) is not none
-  claim @entry(leaf) is some(entry)
-    and entry.reads == result.reads
-    and identical(entry.result, result.result)
 
-  :leaf(output) = @node(leaf).content else panic("only a leaf has an entry")
+  :leaf(output) = @node(leaf).content else panic("only a leaf has a result")
+  output
+}
+
+// Returns a copy of the trace that leads to a leaf.
+pub fn Tree.trace_to(self, leaf: NodeId) -> List<Read<I, V>> {
+  proved require @entry(leaf) is not none
+  claim @entry(leaf) is some(entry) and entry.reads == result
+
   var reads = List<Read<I, V>>(), id = leaf
   while @node(id).link is some(link) {
     invariant @has(id) and @node(id).path + reads.reversed() == @node(leaf).path
@@ -290,7 +294,7 @@ pub fn Tree.entry_at<I: Key + Copy + Owned, V: Key + Copy + Owned, R: Copy + Own
   }
 
   reads.reverse()
-  Entry { reads, result: output }
+  reads
 }
 
 // An Entry as a proof sees it, with no limit on its length.
