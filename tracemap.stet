@@ -99,6 +99,14 @@ pub fn TraceMap.get<I: Key + Copy + Owned, V: Key + Copy + Owned, R: Owned, E>(
     every consult<I, V>(earlier, _) returned _ { earlier != input }
   } except [ask]
 
+  @tree.result_at(try @find(ask))
+}
+
+// Does a lookup's asking, and returns the leaf that it reaches.
+inline fn TraceMap.find<I: Key + Copy + Owned, V: Key + Copy + Owned, R: Owned, E>(
+  self,
+  ask: fn(I) -> V fails E,
+) -> NodeId? fails E {
   prove every leaf, _ in @entries { @tree.root is not none } by { @tree.has_root(leaf) }
   var id = try @tree.root
   loop {
@@ -128,12 +136,12 @@ pub fn TraceMap.get<I: Key + Copy + Owned, V: Key + Copy + Owned, R: Owned, E>(
 
     node = @tree.node(id)
     match node.content {
-      :leaf(found) => {
+      :leaf(_) => {
         prove every _, entry in @entries {
           if node.path.is_prefix_of(entry.reads) { entry.reads.size == node.path.size }
         }
 
-        return found
+        return id
       }
       :question(input) => {
         spec leaf = @tree.leaf_under(id)
@@ -151,7 +159,7 @@ pub fn TraceMap.get<I: Key + Copy + Owned, V: Key + Copy + Owned, R: Owned, E>(
   }
 }
 
-// A claim can't name the calls of a closure, so `get` makes them through this.
+// A claim can't name the calls of a closure, so a lookup makes them through this.
 fn consult<I, V: Owned, E>(input: read I, ask: fn(I) -> V fails E) -> V fails E { ask(input) }
 
 // Stores a result under its trace, less any repeated reads, and returns false if that entry was
@@ -200,6 +208,21 @@ pub fn TraceMap.insert<I: Key + Copy + Owned, V: Key + Copy + Owned, R: Equal + 
     identical(self, old self)
   }
 
+  @file(reads, output, may_add: true) is :added(_)
+}
+
+// What became of an entry that was fit to be stored, and which leaf has it.
+type Filing = added(NodeId) | already_there(NodeId) | left_out
+
+// Judges an entry as `insert` says, and then adds it if it's new and that's allowed.
+inline fn TraceMap.file<I: Key + Copy + Owned, V: Key + Copy + Owned, R: Equal + Copy + Owned>(
+  edit self,
+  reads: [Read<I, V>],
+  take output: R,
+  may_add: Bool,
+) -> Filing fails InputChanged<I, V> | Conflict<I, V, R> {
+  spec offered = Stored { reads: without_repeats(reads), result: old output }
+
   shortened = shorten(reads)
   var link: Link<V>? = none, depth = 0
   while @tree.node_at(link) is some(id) {
@@ -217,7 +240,7 @@ pub fn TraceMap.insert<I: Key + Copy + Owned, V: Key + Copy + Owned, R: Equal + 
           if other != id { @tree.parts_at_an_answer(id, other, agreed) }
         }
 
-        return false
+        return :already_there(id)
       }
       :question(input) if depth < shortened.size and input == shortened[depth].input => {
         link = Link { question: id, answer: shortened[depth].value }
@@ -235,6 +258,7 @@ pub fn TraceMap.insert<I: Key + Copy + Owned, V: Key + Copy + Owned, R: Equal + 
     }
   }
 
+  if not may_add { return :left_out }
   leaf = @tree.graft(link, shortened[depth..], output)
   @entries = proof_only(@entries.with_entry(leaf, offered))
   @size += 1
@@ -248,7 +272,7 @@ pub fn TraceMap.insert<I: Key + Copy + Owned, V: Key + Copy + Owned, R: Equal + 
     @tree.parts_at_an_answer(leaf, other, agreed)
   }
 
-  true
+  :added(leaf)
 }
 
 // Returns the first read of each input, in order. It fails at the earliest read that differs from
@@ -293,18 +317,31 @@ pub fn TraceMap.drop_input(edit self, input: read I) -> ignorable Size {
   }
 
   size_before = @size
-  while @tree.question_for(input) is some(question) {
+  while @reader_of(input) is some(leaf) {
     invariant @size <= size_before
     decreases @size
 
-    leaf = @tree.leaf_under(question)
-    proof @tree.passes_through(question, leaf)
-    _ = @tree.prune(leaf)
-    @entries = proof_only(@entries.without(leaf))
-    @size -= 1
+    _ = @remove(leaf)
   }
 
   size_before - @size
+}
+
+// Returns the leaf of one of the entries that read an input, if there are any.
+fn TraceMap.reader_of(self, input: read I) -> NodeId? {
+  question = try @tree.question_for(input)
+  leaf = @tree.leaf_under(question)
+  proof @tree.passes_through(question, leaf)
+  leaf
+}
+
+// Removes an entry, and returns its result.
+fn TraceMap.remove(edit self, leaf: NodeId) -> R {
+  proved require @entries.has(leaf)
+
+  @entries = proof_only(@entries.without(leaf))
+  @size -= 1
+  @tree.prune(leaf)
 }
 
 // The claims above are written in terms of these definitions, which are never compiled.
