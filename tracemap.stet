@@ -3,6 +3,9 @@
 
 pub module
 
+part budget
+
+import ./ledger { Ledger }
 import ./tree { Link, NodeId, Tree }
 
 // An input that was read, and the value that was seen. A trace is a list of these.

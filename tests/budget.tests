@@ -1,0 +1,151 @@
+import tracemap { BudgetedMap, Conflict, InputChanged, OverBudget, Read, Removed }
+
+type Pages = BudgetedMap<Text, Text, Text>
+
+// Turns "language=en region=US" into a trace.
+fn reads(line: Str) -> List<Read<Text, Text>> {
+  line.words().map(word => {
+    (input, value) = word.cut('=')
+    Read<Text, Text> { input, value: value else panic("a read is written input=value") }
+  })
+}
+
+fn removed(line: Str, take result: Text, cost: Size) -> Removed<Text, Text, Text> {
+  Removed { reads: reads(line), result: Frozen.of(result), cost }
+}
+
+// Looks up a context, and describes the questions and the outcome, as in "language? Bonjour". A
+// peek has to go the same way.
+fn dialog(edit pages: Pages, context: Str) -> Text {
+  peeked = peek(pages, context)
+  var said = ""
+  found = pages.get(input => answer(context, input, edit said))
+  expect peeked == "{said}{found?.value else "miss"}"
+  peeked
+}
+
+fn peek(pages: Pages, context: Str) -> Text {
+  var said = ""
+  found = pages.peek(input => answer(context, input, edit said))
+  "{said}{found?.value else "miss"}"
+}
+
+fn answer(context: Str, input: Str, edit said: Text) -> Text {
+  said.add("{input}? ")
+  reads(context).first_where(seen => seen.input == input)?.value else panic("{input} has no value")
+}
+
+// A map that's just full. A was used least recently.
+fn abc() -> Pages {
+  var pages = Pages.new(budget: 10)
+  expect pages.insert(reads("url=a"), "A", cost: 3).evicted.is_empty()
+  expect pages.insert(reads("url=b"), "B", cost: 3).evicted.is_empty()
+  expect pages.insert(reads("url=c"), "C", cost: 4).evicted.is_empty()
+  expect pages.budget == 10 and pages.total_cost() == 10 and pages.size() == 3
+  pages
+}
+
+fn a() -> Removed<Text, Text, Text> { removed("url=a", "A", 3) }
+fn b() -> Removed<Text, Text, Text> { removed("url=b", "B", 3) }
+fn c() -> Removed<Text, Text, Text> { removed("url=c", "C", 4) }
+
+test "a hit is a use, and a peek or a miss isn't" {
+  var pages = abc()
+  expect dialog(edit pages, "url=a") == "url? A"
+  expect peek(pages, "url=b") == "url? B"
+  expect dialog(edit pages, "url=z") == "url? miss"
+
+  stored = pages.insert(reads("url=d"), "D", cost: 5)
+  expect stored.is_new and stored.evicted == [b(), c()]
+  expect pages.total_cost() == 8 and pages.size() == 2
+  expect dialog(edit pages, "url=a") == "url? A" and dialog(edit pages, "url=d") == "url? D"
+}
+
+test "storing an entry again is a use, and keeps its first cost" {
+  var pages = abc()
+  again = pages.insert(reads("url=a url=a"), "A", cost: each(99, 0, 4))
+  expect not again.is_new and again.evicted.is_empty() and pages.total_cost() == 10
+
+  expect pages.insert(reads("url=e"), "E", cost: 0).evicted == [b()]
+  expect pages.total_cost() == 8 and pages.size() == 3
+}
+
+test "refusals come in order, and evict nothing and use nothing" {
+  var pages = abc()
+  expect pages.insert(reads("url=d"), "D", cost: 11) fails OverBudget { cost: 11, budget: 10 }
+  expect pages.insert(reads("url=a"), "X", cost: 3) fails Conflict { agreed: 1, .. }
+  expect pages.insert(reads("url=a"), "X", cost: 11) fails Conflict { agreed: 1, .. }
+  expect pages.insert(reads("url=d url=e"), "D", cost: 11) fails InputChanged {
+    input: "url",
+    first: "d",
+    later: "e",
+  }
+
+  stored = pages.insert(reads("url=d"), "D", cost: 10)
+  expect stored.is_new and stored.evicted == [a(), b(), c()] and pages.total_cost() == 10
+}
+
+test "the message for an entry that's over the budget gives both numbers" {
+  var pages = abc()
+  _ = pages.insert(reads("url=d"), "D", cost: 11) catch refusal {
+    expect "{refusal}" == "the entry costs 11, and the whole budget is 10"
+    return
+  }
+
+  panic("the entry was accepted")
+}
+
+test "a conflict holds both results, as a map with no budget gives them" {
+  var pages = abc()
+  _ = pages.insert(reads("url=a url=a"), "X") catch Conflict(conflict) {
+    expect conflict.refused.reads == reads("url=a") and conflict.refused.result == "X"
+    expect conflict.stored.reads == reads("url=a") and conflict.stored.result == "A"
+    return
+  }
+
+  panic("the entry was accepted")
+}
+
+test "a hit can still be read after its entry is evicted" {
+  var pages = abc()
+  hit = pages.get(_ => "a")
+  expect pages.insert(reads("url=d"), "D", cost: 10).evicted == [b(), c(), a()]
+  expect hit?.value == "A"
+}
+
+data Unavailable {}
+
+test "a lookup that fails uses nothing" {
+  var pages = Pages.new(budget: 2)
+  pages.insert(reads("language=en region=US"), "Howdy")
+  pages.insert(reads("language=fr"), "Bonjour")
+  expect pages.get(input => if input == "language" {
+    "en"
+  } else {
+    fail Unavailable {}
+  }) fails Unavailable {}
+
+  expect pages.insert(reads("language=de"), "Hallo").evicted
+    == [removed("language=en region=US", "Howdy", 1)]
+}
+
+test "an evicted entry takes with it just the questions that only it needed" {
+  var pages = Pages.new(budget: 1)
+  pages.insert(reads("language=en region=US language=en"), "Howdy")
+  expect pages.insert(reads("language=en region=GB"), "Hello").evicted
+    == [removed("language=en region=US", "Howdy", 1)]
+  expect dialog(edit pages, "language=en region=GB") == "language? region? Hello"
+
+  expect pages.insert(reads("language=fr"), "Bonjour").evicted
+    == [removed("language=en region=GB", "Hello", 1)]
+  expect dialog(edit pages, "language=en region=GB") == "language? miss"
+  expect pages.insert(reads("language=en"), "Hi").is_new
+}
+
+test "the largest costs don't overflow the total" {
+  var pages = Pages.new(budget: 1 << 56)
+  pages.insert(reads("url=a"), "A", cost: 1 << 56)
+  expect pages.insert(reads("url=b"), "B", cost: 1 << 56).evicted
+    == [removed("url=a", "A", 1 << 56)]
+  expect pages.total_cost() == 1 << 56
+}
