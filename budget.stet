@@ -99,6 +99,23 @@ fn thawed<I, V, R: Copy + Owned>(take conflict: Conflict<I, V, Frozen<R>>) -> Co
   }
 }
 
+// Changes the budget, and returns what was evicted to fit it, in the order it went.
+pub fn BudgetedMap.set_budget(edit self, budget: Size) -> ignorable List<Removed<I, V, R>> {
+  @budget = budget
+  evict(edit @map, edit @ledger, budget)
+}
+
+// Removes every entry that read this input, whatever value it saw, and returns them in no
+// particular order.
+pub fn BudgetedMap.drop_input(edit self, input: read I) -> ignorable List<Removed<I, V, R>> {
+  var dropped = List<Removed<I, V, R>>()
+  while @map.reader_of(input) is some(leaf) {
+    dropped.push(take_out(edit @map, edit @ledger, leaf))
+  }
+
+  dropped
+}
+
 // Evicts the least recently used entries until the total is within a limit, and returns them.
 fn evict<I: Key + Copy + Owned, V: Key + Copy + Owned, R: Owned>(
   edit map: TraceMap<I, V, Frozen<R>>,

@@ -149,3 +149,34 @@ test "the largest costs don't overflow the total" {
     == [removed("url=a", "A", 1 << 56)]
   expect pages.total_cost() == 1 << 56
 }
+
+test "a lower budget evicts at once, and one of 0 holds nothing" {
+  var pages = abc()
+  expect pages.set_budget(7) == [a()]
+  expect pages.set_budget(100).is_empty() and pages.budget == 100 and pages.total_cost() == 7
+  expect pages.set_budget(0) == [b(), c()]
+  expect dialog(edit pages, "url=b") == "miss"
+  expect pages.insert(reads("url=a"), "A", cost: 0) fails OverBudget { cost: 1, budget: 0 }
+  expect pages.insert([], "Z") fails OverBudget { cost: 1, budget: 0 }
+
+  pages.set_budget(1)
+  expect pages.insert([], "Z").is_new
+  expect pages.set_budget(0) == [removed("", "Z", 1)] and pages.size() == 0
+}
+
+test "a drop hands back its entries, and frees their cost" {
+  var pages = Pages.new(budget: 10)
+  pages.insert(reads("language=fr"), "Bonjour", cost: 2)
+  pages.insert(reads("language=en region=US"), "Howdy", cost: 5)
+  pages.insert(reads("language=de"), "Hallo", cost: 3)
+  expect pages.drop_input("region") == [removed("language=en region=US", "Howdy", 5)]
+  expect pages.total_cost() == 5
+
+  expect pages.insert(reads("language=en"), "Hello", cost: 5).evicted.is_empty()
+  expect pages.insert(reads("language=it"), "Ciao", cost: 1).evicted
+    == [removed("language=fr", "Bonjour", 2)]
+  expect pages.total_cost() == 9
+
+  pages.drop_input("language")
+  expect pages.total_cost() == 0 and pages.size() == 0
+}
