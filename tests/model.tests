@@ -2,7 +2,7 @@
 // NOTES.md.
 
 import random
-import tracemap { Conflict, Entry, InputChanged, Read, TraceMap }
+import tracemap { BudgetedMap, Conflict, Entry, InputChanged, OverBudget, Read, Removed, TraceMap }
 
 // With so few inputs and values, traces often overlap.
 type Input = language | region | theme | font | zone | device
@@ -198,4 +198,193 @@ test "it agrees with the list through a long run" { run(long_run(each(0..10)), 2
 
 test "it agrees with the list through a long run of wider questions" {
   run(long_run(each(0..5)), each(3, 5))
+}
+
+// The rest does the same for a map with a budget. Its list is in order of use, with the least
+// recently used entry first.
+
+type Budgeted = BudgetedMap<Input, u8, Bool>
+data Priced { entry: Stored, cost: Int }
+data Model { budget: Int, held: List<Priced> = [] }
+
+// A run's costs and budgets are these times its unit, so they can come close to 2^56.
+type Cost = Int where 0 <= it <= 6
+type Budget = Int where 0 <= it <= 64
+
+// `again` and `look_up` pick a stored entry, which a random trace or context would seldom match.
+type BudgetStep =
+  | plain(Step, Cost)
+  | again(u8, Cost)
+  | look_up(u8, Stored)
+  | peek(u8, Stored)
+  | set_budget(Budget)
+
+fn Model.total(self) -> Int { @held.sum(priced => priced.cost) }
+
+fn Model.entries(self) -> List<Stored> { @held.map(priced => priced.entry) }
+
+fn Model.use(edit self, at: Int) {
+  priced = @held.remove(at)
+  @held.push(priced)
+}
+
+fn Model.make_room(edit self, cost: Int) -> List<Priced> {
+  var evicted = List<Priced>()
+  while @total() + cost > @budget { evicted.push(@held.remove(0)) }
+  evicted
+}
+
+fn as_priced(removed: [Removed<Input, u8, Bool>]) -> List<Priced> {
+  removed.map(gone => Priced {
+    entry: Stored { reads: gone.reads, result: gone.result },
+    cost: gone.cost,
+  })
+}
+
+fn store_in_both(edit cache: Budgeted, edit model: Model, given: Stored, given_cost: Size) {
+  var entry = Stored { reads: [], result: given.result }
+  for seen in given.reads { entry.reads.push_unique(seen) }
+  cost = if given_cost == 0 { 1 } else { given_cost }
+  differing = given.reads.first_where(seen => first_value(given.reads, seen.input) != seen.value)
+  conflicts = model.entries().any(stored => is_conflict(entry, stored))
+  place = model.entries().find(entry)
+
+  insertion = cache.insert(given.reads, given.result, given_cost) catch refusal {
+    match refusal {
+      InputChanged(change) => {
+        expect differing == Reading { input: change.input, value: change.later }
+        expect change.first == first_value(given.reads, change.input)
+      }
+      Conflict(conflict) => {
+        expect differing is none and conflict.refused == entry
+        expect model.entries().has(conflict.stored) and is_conflict(entry, conflict.stored)
+        expect conflict.agreed == shared_reads(entry, conflict.stored)
+      }
+      OverBudget(over) => {
+        expect differing is none and not conflicts and place is none and cost > model.budget
+        expect over.cost == cost and over.budget == model.budget
+      }
+    }
+
+    return
+  }
+
+  expect differing is none and not conflicts and insertion.is_new == (place is none)
+  if place is some(at) {
+    expect insertion.evicted.is_empty()
+    model.use(at)
+  } else {
+    expect cost <= model.budget and as_priced(insertion.evicted) == model.make_room(cost)
+    model.held.push(Priced { entry, cost })
+  }
+}
+
+// A context is a list of reads, where the first for each input counts. `ask` fails for an input
+// that has none.
+fn look_up_in_both(edit cache: Budgeted, edit model: Model, context: [Reading], is_peek: Bool) {
+  var questions = List<Input>(), place: Int? = none
+  for at, entry in model.entries() {
+    mismatch = entry.reads.find_where(seen => first_value(context, seen.input) != seen.value)
+    if mismatch is none { place = at }
+    needed = if mismatch is some(turn) { turn + 1 } else { entry.reads.size }
+    if needed > questions.size { questions = entry.reads[..needed].map(seen => seen.input) }
+  }
+
+  is_unanswered = questions.any(input => first_value(context, input) is none)
+  var asked = List<Input>()
+  found = (if is_peek {
+    cache.peek(input => answer_from(context, input, edit asked))
+  } else {
+    cache.get(input => answer_from(context, input, edit asked))
+  }) catch _ {
+    expect is_unanswered and asked == questions
+    return
+  }
+
+  expect not is_unanswered and asked == questions
+  expect found?.value == place.map(at => model.held[at].entry.result)
+  if not is_peek and place is some(at) { model.use(at) }
+}
+
+fn answer_from(context: [Reading], input: Input, edit asked: List<Input>) -> u8 {
+  asked.push(input)
+  first_value(context, input) else fail NoAnswer {}
+}
+
+fn drop_from_both(edit cache: Budgeted, edit model: Model, input: Input) {
+  expected = model.held.filter(priced => priced.entry.reads.any(seen => seen.input == input))
+  model.held.retain(priced => not expected.has(priced))
+  dropped = as_priced(cache.drop_input(input))
+  expect dropped.size == expected.size and expected.all(priced => dropped.has(priced))
+}
+
+// Half of the contexts agree with a stored entry.
+fn context_for(model: Model, pick: u8, rest: Stored) -> List<Reading> {
+  if pick % 2 == 1 or model.held.is_empty() { return rest.reads }
+  model.held[Int(pick) / 2 % model.held.size].entry.reads + rest.reads
+}
+
+fn run_with_budget(steps: [BudgetStep], width: Width, budget: Budget, unit: Size) {
+  var cache = Budgeted.new(budget * unit), model = Model { budget: budget * unit }
+  for step in steps {
+    match step {
+      :plain(:insert(entry), cost) => {
+        store_in_both(edit cache, edit model, narrowed(entry, width), cost * unit)
+      }
+      :plain(:branch(fork, rest), cost) => {
+        entry = branched(model.entries(), fork, narrowed(rest, width), width)
+        store_in_both(edit cache, edit model, entry, cost * unit)
+      }
+      :plain(:drop(input), _) =>
+        drop_from_both(edit cache, edit model, narrowed_input(input, width))
+      :again(pick, cost) => if not model.held.is_empty() {
+        entry = copy model.held[Int(pick) % model.held.size].entry
+        store_in_both(edit cache, edit model, entry, cost * unit)
+      }
+      :look_up(pick, rest) | :peek(pick, rest) => {
+        context = context_for(model, pick, narrowed(rest, width))
+        look_up_in_both(edit cache, edit model, context, is_peek: step is :peek(_, _))
+      }
+      :set_budget(units) => {
+        model.budget = units * unit
+        expect as_priced(cache.set_budget(units * unit)) == model.make_room(0)
+      }
+    }
+
+    expect cache.budget == model.budget and cache.size() == model.held.size
+    expect cache.total_cost() == model.total() and cache.total_cost() <= cache.budget
+
+    // Emptying a copy shows all that the map holds, and the order of use.
+    var emptied = copy cache
+    expect as_priced(emptied.set_budget(0)) == model.held
+  }
+}
+
+test "a map with a budget agrees with a list in order of use" (
+  steps: List<BudgetStep>,
+  width: Width,
+  budget: Budget,
+) {
+  run_with_budget(steps, width, budget, unit: each(1, 1 << 50))
+}
+
+// Mixes uses and changes of budget into a long run.
+fn long_run_with_budget(seed: Int) -> List<BudgetStep> {
+  var rng = random.new(seed + 100), steps = List<BudgetStep>()
+  for step in long_run(seed) {
+    steps.push(:plain(step, rng.below(7)))
+    :branch(_, rest) = step else continue
+    steps.push(match rng.below(25) {
+      0 => :set_budget(rng.below(65))
+      1..=5 => :again(any_byte(edit rng), rng.below(7))
+      6..=10 => :peek(any_byte(edit rng), rest)
+      else => :look_up(any_byte(edit rng), rest)
+    })
+  }
+
+  steps
+}
+
+test "a map with a budget agrees with the list through a long run" {
+  run_with_budget(long_run_with_budget(each(0..5)), each(2, 3, 5), budget: 40, unit: 1)
 }
