@@ -2,7 +2,7 @@
 // that searched the whole tree would take hours.
 
 import tasks
-import tracemap { Conflict, InputChanged, Read, TraceMap }
+import tracemap { BudgetedMap, Conflict, InputChanged, Read, TraceMap }
 
 type Numbers = TraceMap<Int, Int, Int>
 
@@ -112,6 +112,37 @@ fn changed_at_the_end() {
   })
 }
 
+// A use takes an entry from the middle of the order, where a search or a shift would be slowest.
+fn budgeted() {
+  var map = BudgetedMap<Int, Int, Int>.new(budget: count)
+  for n in 0..count {
+    map.insert([Read { input: -1, value: n }, Read { input: n % 2, value: 0 }], n)
+  }
+
+  timed("use half of a million entries, evict the others, and drop a quarter", () => {
+    for n in count / 2..count by 2 {
+      check(map.get(input => if input == -1 { n } else { 0 })?.value == n, "a use by a lookup")
+      reads: [Read<Int, Int>] = [Read { input: -1, value: n + 1 }, Read { input: 1, value: 0 }]
+      check(not map.insert(reads, n + 1).is_new, "a use by a store")
+    }
+
+    evicted = map.set_budget(count / 2).map(gone => gone.result.value)
+    check(evicted == List.filled_by(count / 2, n => n), "what a lower budget evicts")
+    check(map.drop_input(0).size == count / 4 and map.total_cost() == count / 4, "a large drop")
+  })
+}
+
+fn deep_with_budget() {
+  reads = List.filled_by(count, n => Read { input: n, value: -n })
+  timed("store, use and evict a trace of a million reads", () => {
+    var map = BudgetedMap<Int, Int, Int>.new(budget: 1)
+    map.insert(reads, 7)
+    check(map.get(input => -input)?.value == 7, "a long use")
+    evicted = map.insert([Read { input: 0, value: 1 }], 8).evicted
+    check(evicted.size == 1 and evicted[0].reads == reads, "a long eviction")
+  })
+}
+
 // This takes a few seconds. The limit leaves room for a slow machine, and none for quadratic
 // work.
 fn main() {
@@ -121,5 +152,7 @@ fn main() {
     deep()
     repetitive()
     changed_at_the_end()
+    budgeted()
+    deep_with_budget()
   })
 }

@@ -2,7 +2,7 @@
 // not on how much has passed through it.
 
 import tasks
-import tracemap { Read, TraceMap }
+import tracemap { BudgetedMap, OverBudget, Read, TraceMap }
 
 type Numbers = TraceMap<Int, Int, Int>
 
@@ -85,4 +85,52 @@ test "whatever shape its traces have, a map needs no more memory for what it has
   })
 
   expect size == 400 * kept
+}
+
+type Budgeted = BudgetedMap<Int, Int, Int>
+
+// One entry of each round is kept in use, so the questions above it outlive their other answers.
+test "whatever shape its traces have, a map needs no more memory for what it has evicted" {
+  steps = [
+    Step { input: :map, value: each(Scope.all) },
+    Step { input: each(Scope.all), value: each(Scope.all) },
+  ]
+  size = tasks.isolated(limits: tasks.Limits { memory: 3 << 20 }, () => {
+    var pages = Budgeted.new(budget: 800)
+    for round in 0..300 {
+      for n in 0..400 { pages.insert(trace_of(steps, round, round * 400 + n), n) }
+      for earlier in 0..=round {
+        if pages.insert(trace_of(steps, earlier, earlier * 400), 0).is_new {
+          panic("it was evicted")
+        }
+      }
+    }
+
+    pages.size()
+  })
+
+  expect size == 800
+}
+
+test "lookups take no room" {
+  hits = tasks.isolated(limits: tasks.Limits { memory: 1 << 20 }, () => {
+    var pages = Budgeted.new(budget: 10), found = 0
+    for n in 0..10 { pages.insert([saw(user, n)], n) }
+    for n in 0..500_000 {
+      if pages.get(_ => n % 10) is not none { found += 1 }
+    }
+
+    found
+  })
+
+  expect hits == 500_000
+}
+
+// As nodes of a tree, this trace would take several times the limit.
+test "an entry that's over the budget takes no room, even for a moment" {
+  reads = List.filled_by(50_000, n => saw(n, 0))
+  expect tasks.isolated(limits: tasks.Limits { memory: 6 << 20 }, () => {
+    var pages = Budgeted.new(budget: 1)
+    pages.insert(reads, 0, cost: 2).is_new
+  }) fails OverBudget { cost: 2, budget: 1 }
 }
