@@ -12,6 +12,10 @@ pub type BudgetedMap<I: Key + Copy + Owned, V: Key + Copy + Owned, R: Owned> {
   ledger: Ledger,
   pub readonly budget: Size,
 }
+  // The ledger has every entry and nothing else, so its total is the sum of the entries' costs.
+  claim every leaf: NodeId { @ledger.has(leaf) == @map.entries.has(leaf) }
+  claim @ledger.order.size == @map.size and every charge in @ledger.order { charge.cost >= 1 }
+  claim @ledger.total <= @budget
 
 // An entry that was evicted or dropped. Its reads have no repeats, and its cost is at least 1.
 pub data Removed<I, V, R: Owned> { reads: List<Read<I, V>>, result: Frozen<R>, cost: Size }
@@ -27,14 +31,24 @@ OverBudget is Shown {
 }
 
 pub fn BudgetedMap.new(budget: Size) -> BudgetedMap<I, V, R> {
+  claim result.budget == budget and result.order().is_empty()
+
   BudgetedMap { map: TraceMap.new(), ledger: Ledger.new(), budget }
 }
 
 // The number of entries.
-pub fn BudgetedMap.size(self) -> Size { @map.size }
+pub fn BudgetedMap.size(self) -> Size {
+  claim result == @entries().size() and result == @order().size
+
+  @map.size
+}
 
 // The sum of the entries' costs.
-pub fn BudgetedMap.total_cost(self) -> Size { @ledger.total }
+pub fn BudgetedMap.total_cost(self) -> Size {
+  claim result == @order().sum(charge => charge.cost) and result <= @budget
+
+  @ledger.total
+}
 
 // Looks up a result as `TraceMap.get` does, and makes its entry the most recently used. The result
 // isn't copied, and can still be read after it's evicted.
@@ -42,6 +56,20 @@ pub fn BudgetedMap.get<I: Key + Copy + Owned, V: Key + Copy + Owned, R: Owned, E
   edit self,
   ask: fn(I) -> V fails E,
 ) -> Frozen<R>? fails E {
+  claim identical(@entries(), (old self).entries()) and @budget == old @budget
+  claim if succeeds { is_lookup(@entries(), ask, result) }
+
+  // The entry that's returned is used, and a miss or a failure changes nothing.
+  claim if succeeds and result is not none {
+    any at, charge in (old self).order() {
+      @entries().get(charge.leaf) is some(entry)
+        and matches(entry.reads, ask)
+        and @order() == after_use((old self).order(), at)
+    }
+  } else {
+    identical(self, old self)
+  }
+
   leaf = try @map.find(ask)
   @ledger.mark_used(leaf)
   @map.tree.result_at(leaf)
@@ -52,6 +80,8 @@ pub fn BudgetedMap.peek<I: Key + Copy + Owned, V: Key + Copy + Owned, R: Owned, 
   self,
   ask: fn(I) -> V fails E,
 ) -> Frozen<R>? fails E {
+  claim if succeeds { is_lookup(@entries(), ask, result) }
+
   try @map.get(ask)
 }
 
@@ -64,6 +94,63 @@ pub fn BudgetedMap.insert<I: Key + Copy + Owned, V: Key + Copy + Owned, R: Equal
   take output: R,
   cost: Size = 1,
 ) -> ignorable Insertion<I, V, R> fails InputChanged<I, V> | Conflict<I, V, R> | OverBudget {
+  spec offered = Stored { reads: without_repeats(reads), result: Frozen.of(old output) }
+  spec held = (old self).entries()
+  spec is_new = every _, entry in held { entry.reads != offered.reads }
+  spec price = if cost == 0 { 1 } else { cost }
+
+  claim @budget == old @budget
+  claim if fails { identical(self, old self) }
+
+  // It's judged against all that the map held, and each refusal comes before the next.
+  claim (fails InputChanged) == not holds_still(reads)
+  claim if fails InputChanged { input, first, later } {
+    is_first_change(reads, input, first, later)
+  }
+
+  claim if fails Conflict { refused, stored, agreed } {
+    refused.reads == offered.reads
+      and identical(refused.result, old output)
+      and any _, entry in held {
+        entry.reads == stored.reads
+          and identical(entry.result.value, stored.result)
+          and conflicts_after(agreed, offered, entry)
+      }
+  }
+
+  claim if succeeds or fails OverBudget(_) {
+    every _, entry in held {
+      every agreed in 0..=offered.reads.size { not conflicts_after(agreed, offered, entry) }
+    }
+  }
+
+  claim if fails OverBudget(over) {
+    is_new and price > @budget and over.cost == price and over.budget == @budget
+  }
+
+  claim if succeeds { result.is_new == is_new }
+
+  // An entry that was already there is used, and that's all.
+  claim if succeeds and not result.is_new {
+    result.evicted.is_empty()
+      and identical(@entries(), held)
+      and any at, charge in (old self).order() {
+        held.get(charge.leaf)?.reads == offered.reads
+          and @order() == after_use((old self).order(), at)
+      }
+  }
+
+  // A new one comes last in the order, after the entries that had to go have gone.
+  claim if succeeds and result.is_new {
+    @order().last() is some(added)
+      and added.cost == price
+      and not held.has(added.leaf)
+      and identical(@entries().get(added.leaf), some(offered))
+      and @order() == (old self).order()[result.evicted.size..] + [added]
+  }
+
+  claim if succeeds { @has_evicted(old self, result.evicted) }
+
   counted = max(cost, 1)
   filing = @map.file(
     reads,
@@ -101,6 +188,9 @@ fn thawed<I, V, R: Copy + Owned>(take conflict: Conflict<I, V, Frozen<R>>) -> Co
 
 // Changes the budget, and returns what was evicted to fit it, in the order it went.
 pub fn BudgetedMap.set_budget(edit self, budget: Size) -> ignorable List<Removed<I, V, R>> {
+  claim @budget == budget and @has_evicted(old self, result)
+  claim @order() == (old self).order()[result.size..]
+
   @budget = budget
   evict(edit @map, edit @ledger, budget)
 }
@@ -108,11 +198,63 @@ pub fn BudgetedMap.set_budget(edit self, budget: Size) -> ignorable List<Removed
 // Removes every entry that read this input, whatever value it saw, and returns them in no
 // particular order.
 pub fn BudgetedMap.drop_input(edit self, input: read I) -> ignorable List<Removed<I, V, R>> {
+  spec held = (old self).entries()
+  spec was = (old self).order()
+
+  claim @budget == old @budget
+  claim every id: NodeId {
+    if held.get(id) is some(entry) and entry.has_read(input) {
+      not @entries().has(id)
+    } else {
+      identical(@entries().get(id), held.get(id))
+    }
+  }
+
+  // The others keep their costs and their order.
+  claim @order() == was.filter(charge => not reads_input(held, charge, input))
+
+  // Each entry that went is handed back once, and no other is.
+  claim every charge in was {
+    @entries().has(charge.leaf) or any gone in result { hands_back(gone, held, charge) }
+  }
+
+  claim every gone in result {
+    any charge in was {
+      reads_input(held, charge, input) and hands_back(gone, held, charge)
+    }
+  }
+
+  claim result.size == was.size - @order().size
+
   var dropped = List<Removed<I, V, R>>()
   while @map.reader_of(input) is some(leaf) {
+    invariant every id: NodeId { @ledger.has(id) == @map.entries.has(id) }
+    invariant @ledger.order.size == @map.size and dropped.size == was.size - @map.size
+    invariant @ledger.total <= @budget and every charge in @ledger.order { charge.cost >= 1 }
+    invariant every id: NodeId {
+      identical(@map.entries.get(id), held.get(id))
+        or (not @map.entries.has(id) and held.get(id) is some(entry) and entry.has_read(input))
+    }
+
+    invariant @ledger.order.filter(charge => not reads_input(held, charge, input))
+      == was.filter(charge => not reads_input(held, charge, input))
+    invariant every charge in was {
+      @ledger.order.has(charge) or any gone in dropped { hands_back(gone, held, charge) }
+    }
+
+    invariant every charge in @ledger.order { was.has(charge) }
+    invariant every gone in dropped {
+      any charge in was {
+        reads_input(held, charge, input) and hands_back(gone, held, charge)
+      }
+    }
+
+    decreases @map.size
+
     dropped.push(take_out(edit @map, edit @ledger, leaf))
   }
 
+  prove every charge in @ledger.order { not reads_input(held, charge, input) }
   dropped
 }
 
@@ -122,8 +264,38 @@ fn evict<I: Key + Copy + Owned, V: Key + Copy + Owned, R: Owned>(
   edit ledger: Ledger,
   limit: Size,
 ) -> List<Removed<I, V, R>> {
+  spec was = (old ledger).order
+
+  proved require every leaf: NodeId { not ledger.has(leaf) or map.entries.has(leaf) }
+  claim result.size <= was.size and ledger.order == was[result.size..]
+  claim map.size == old map.size - result.size
+  claim every at, gone in result { hands_back(gone, old map.entries, was[at]) }
+  claim ledger.total <= limit
+    and if result.last() is some(gone) { ledger.total + gone.cost > limit }
+  claim every leaf: NodeId {
+    if (old ledger).has(leaf) == ledger.has(leaf) {
+      identical(map.entries.get(leaf), (old map).entries.get(leaf))
+    } else {
+      not ledger.has(leaf) and not map.entries.has(leaf)
+    }
+  }
+
   var evicted = List<Removed<I, V, R>>()
   while ledger.total > limit {
+    invariant evicted.size <= was.size and ledger.order == was[evicted.size..]
+    invariant map.size == old map.size - evicted.size
+    invariant every at, gone in evicted { hands_back(gone, old map.entries, was[at]) }
+    invariant if evicted.last() is some(gone) { ledger.total + gone.cost > limit }
+    invariant every leaf: NodeId {
+      if (old ledger).has(leaf) == ledger.has(leaf) {
+        identical(map.entries.get(leaf), (old map).entries.get(leaf))
+      } else {
+        not ledger.has(leaf) and not map.entries.has(leaf)
+      }
+    }
+
+    decreases map.size
+
     leaf = ledger.oldest else panic("a ledger that has a total has an entry")
     evicted.push(take_out(edit map, edit ledger, leaf))
   }
@@ -136,6 +308,79 @@ fn take_out<I: Key + Copy + Owned, V: Key + Copy + Owned, R: Owned>(
   edit ledger: Ledger,
   leaf: NodeId,
 ) -> Removed<I, V, R> {
+  spec at = (old ledger).place_of(leaf)
+
+  proved require map.entries.has(leaf) and ledger.has(leaf)
+  claim hands_back(result, old map.entries, (old ledger).order[at])
+  claim identical(map.entries, (old map).entries.without(leaf)) and map.size == old map.size - 1
+  claim ledger.order == (old ledger).order.without(at)
+  claim ledger.total == old ledger.total - result.cost
+  claim every other: NodeId {
+    ledger.has(other) == (other != leaf and (old ledger).has(other))
+  }
+
   reads = map.tree.trace_to(leaf)
   Removed { reads, result: map.remove(leaf), cost: ledger.remove(leaf) }
+}
+
+// The claims above are written in terms of these definitions, which are never compiled.
+
+// An entry's leaf, and its cost.
+pub type Charge = ledger.Charge
+
+// Entries, each under its leaf.
+pub type Held<I, V, R: Owned> = SpecMap<NodeId, Stored<I, V, Frozen<R>>>
+
+pub spec fn BudgetedMap.entries(self) -> Held<I, V, R> { @map.entries }
+
+// Each entry once, with the least recently used first.
+pub spec fn BudgetedMap.order(self) -> [Charge] { @ledger.order }
+
+// Whether a lookup found the result of every entry that matches, and of no other.
+pub spec fn is_lookup<I, V: Equal, R: Owned, E>(
+  held: Held<I, V, R>,
+  ask: fn(I) -> V fails E,
+  found: Frozen<R>?,
+) -> Bool {
+  (found is none or any _, entry in held { matches(entry.reads, ask) }) and every _, entry in held {
+    if matches(entry.reads, ask) { identical(found, some(entry.result)) }
+  }
+}
+
+// Whether these were the least recently used entries, in order, and the last of them wouldn't fit
+// back in. They're gone, and all the others are as they were.
+pub spec fn BudgetedMap.has_evicted(
+  self,
+  before: BudgetedMap<I, V, R>,
+  evicted: [Removed<I, V, R>],
+) -> Bool {
+  evicted.size <= before.order().size
+    and (if evicted.last() is some(gone) { @ledger.total + gone.cost > @budget } else { true })
+    and every at, charge in before.order() {
+      if at < evicted.size {
+        hands_back(evicted[at], before.entries(), charge) and not @entries().has(charge.leaf)
+      } else {
+        identical(@entries().get(charge.leaf), before.entries().get(charge.leaf))
+      }
+    }
+}
+
+// Whether `gone` is a charge's entry, with that cost.
+pub spec fn hands_back<I: Equal, V: Equal, R: Owned>(
+  gone: Removed<I, V, R>,
+  held: Held<I, V, R>,
+  charge: Charge,
+) -> Bool {
+  held.get(charge.leaf) is some(entry)
+    and gone.reads == entry.reads
+    and identical(gone.result, entry.result)
+    and gone.cost == charge.cost
+}
+
+pub spec fn reads_input<I: Equal, V, R: Owned>(
+  held: Held<I, V, R>,
+  charge: Charge,
+  input: I,
+) -> Bool {
+  held.get(charge.leaf) is some(entry) and entry.has_read(input)
 }

@@ -5,7 +5,8 @@
 // that would have every user's build prove them again.
 
 import ./tracemap {
-  Entry, InputChanged, Read, Stored, TraceMap, conflicts_after, holds_still, without_repeats,
+  BudgetedMap, Entry, InputChanged, Read, Removed, Stored, TraceMap, conflicts_after, holds_still,
+  without_repeats,
 }
 
 pub type Pages = TraceMap<Text, Text, Text>
@@ -207,4 +208,109 @@ pub fn store_then_drop(
   prove any _, entry in pages.entries {
     entry.reads == without_repeats(reads) and entry.result == page
   }
+}
+
+// The same for a map with a budget.
+
+pub type Budgeted = BudgetedMap<Text, Text, Text>
+pub type Gone = Removed<Text, Text, Text>
+
+pub fn peek(pages: Budgeted, context: Context) -> Frozen<Text>? {
+  claim terminates
+  claim never panics
+
+  pages.peek(input => context.get(input) else "")
+}
+
+// A lookup answers as a peek does.
+pub fn use(edit pages: Budgeted, context: Context) -> Frozen<Text>? {
+  claim terminates
+  claim never panics
+  claim identical(result, peek(old pages, context))
+
+  pages.get(input => context.get(input) else "")
+}
+
+// A question that fails is the last one, and is never taken for a miss.
+pub fn use_by_asking(edit pages: Budgeted, known: Context) -> Frozen<Text>? {
+  claim before answer(_, _) { answer never failed }
+  claim fails == (answer failed _)
+
+  pages.get(input => answer(known, input))
+}
+
+spec fn is_for(context: Context, reads: [Read<Text, Text>]) -> Bool {
+  every seen in reads { (context.get(seen.input) else "") == seen.value }
+}
+
+pub fn store_within_budget(
+  edit pages: Budgeted,
+  reads: [Read<Text, Text>],
+  page: Text,
+  cost: Size,
+  context: Context,
+) -> List<Gone> {
+  require pages.size() < 1 << 56
+  claim terminates
+  claim never panics
+
+  // However much has to go, what was stored is there to be found.
+  claim if succeeds and is_for(context, reads) { peek(pages, context)?.value == page }
+
+  // No file is left behind: whatever a context no longer finds was handed back.
+  claim if succeeds and peek(old pages, context) is some(earlier) {
+    identical(peek(pages, context), some(earlier))
+      or any gone in result { identical(gone.result, earlier) }
+  }
+
+  // Nothing is evicted while there's room.
+  claim if succeeds and (old pages).total_cost() + max(cost, 1) <= pages.budget {
+    result.is_empty()
+  }
+
+  evicted = pages.insert(reads, page, cost).evicted
+  prove any _, entry in pages.entries() {
+    entry.reads == without_repeats(reads) and entry.result.value == page
+  }
+
+  prove if is_for(context, reads) { is_for(context, without_repeats(reads)) }
+  prove every leaf, entry in (old pages).entries() {
+    identical(pages.entries().get(leaf), some(entry))
+      or any gone in evicted { identical(gone.result, entry.result) }
+  }
+
+  prove evicted.size <= (old pages).order().size
+  prove (old pages).total_cost()
+    == (old pages).order()[..evicted.size].sum(charge => charge.cost)
+      + (old pages).order()[evicted.size..].sum(charge => charge.cost)
+  prove if evicted.last() is some(gone) {
+    gone.cost <= (old pages).order()[..evicted.size].sum(charge => charge.cost)
+  }
+
+  evicted
+}
+
+pub fn change_budget(edit pages: Budgeted, budget: Size) -> List<Gone> {
+  claim terminates
+  claim never panics
+  claim if budget == 0 { pages.size() == 0 }
+  claim if budget >= (old pages).total_cost() { result.is_empty() }
+
+  pages.set_budget(budget)
+}
+
+pub fn drop_within_budget(edit pages: Budgeted, input: Text, a: Context, b: Context) -> List<Gone> {
+  claim terminates
+  claim never panics
+  claim if every other: Text { other == input or a.get(other) == b.get(other) } {
+    identical(peek(pages, a), peek(pages, b))
+  }
+
+  dropped = pages.drop_input(input)
+  prove every _, entry in pages.entries() { not entry.has_read(input) }
+  prove if every other: Text { other == input or a.get(other) == b.get(other) } {
+    every _, entry in pages.entries() { is_for(a, entry.reads) == is_for(b, entry.reads) }
+  }
+
+  dropped
 }

@@ -5,7 +5,7 @@ pub module
 
 part budget
 
-import ./ledger { Ledger }
+import ./ledger { Ledger, after_use }
 import ./tree { Link, NodeId, Tree }
 
 // An input that was read, and the value that was seen. A trace is a list of these.
@@ -110,6 +110,16 @@ inline fn TraceMap.find<I: Key + Copy + Owned, V: Key + Copy + Owned, R: Owned, 
   self,
   ask: fn(I) -> V fails E,
 ) -> NodeId? fails E {
+  claim if succeeds and result is some(found) {
+    @entries.get(found) is some(entry) and matches(entry.reads, ask)
+  }
+
+  claim if succeeds {
+    every leaf, entry in @entries {
+      if matches(entry.reads, ask) { result == leaf }
+    }
+  }
+
   prove every leaf, _ in @entries { @tree.root is not none } by { @tree.has_root(leaf) }
   var id = try @tree.root
   loop {
@@ -261,20 +271,20 @@ inline fn TraceMap.file<I: Key + Copy + Owned, V: Key + Copy + Owned, R: Equal +
     }
   }
 
+  prove every other, entry in @entries { entry.reads != shortened } by {
+    @tree.misses_vacancy(link, other, shortened.size)
+  }
+
+  prove every other, entry in @entries {
+    every agreed in 0..=shortened.size { not conflicts_after(agreed, offered, entry) }
+  } by {
+    @tree.misses_vacancy(link, other, agreed)
+  }
+
   if not may_add { return :left_out }
   leaf = @tree.graft(link, shortened[depth..], output)
   @entries = proof_only(@entries.with_entry(leaf, offered))
   @size += 1
-  prove every other, entry in old @entries { entry.reads != shortened } by {
-    @tree.parts_at_an_answer(leaf, other, shortened.size)
-  }
-
-  prove every other, entry in old @entries {
-    every agreed in 0..=shortened.size { not conflicts_after(agreed, offered, entry) }
-  } by {
-    @tree.parts_at_an_answer(leaf, other, agreed)
-  }
-
   :added(leaf)
 }
 
@@ -332,6 +342,12 @@ pub fn TraceMap.drop_input(edit self, input: read I) -> ignorable Size {
 
 // Returns the leaf of one of the entries that read an input, if there are any.
 fn TraceMap.reader_of(self, input: read I) -> NodeId? {
+  claim if result is some(found) {
+    @entries.get(found) is some(entry) and entry.has_read(input)
+  } else {
+    every _, entry in @entries { not entry.has_read(input) }
+  }
+
   question = try @tree.question_for(input)
   leaf = @tree.leaf_under(question)
   proof @tree.passes_through(question, leaf)
@@ -341,6 +357,8 @@ fn TraceMap.reader_of(self, input: read I) -> NodeId? {
 // Removes an entry, and returns its result.
 fn TraceMap.remove(edit self, leaf: NodeId) -> R {
   proved require @entries.has(leaf)
+  claim (old @entries).get(leaf) is some(entry) and identical(entry.result, result)
+  claim identical(@entries, (old @entries).without(leaf)) and @size == old @size - 1
 
   @entries = proof_only(@entries.without(leaf))
   @size -= 1

@@ -67,6 +67,27 @@ pub proof fn Tree.parts_at_an_answer(self, a: NodeId, b: NodeId, agreed: Int) {
   }
 }
 
+// An entry can only part from the way to a vacant link at an answer, and does so by that link.
+pub proof fn Tree.misses_vacancy(self, link: Link<V>?, other: NodeId, agreed: Int) {
+  require @can_hang(link) and @entry(other) is not none
+  require @node_at(link) is none
+  claim not @path_to(link).is_prefix_of(@node(other).path)
+  claim if 0 <= agreed < @path_to(link).size
+      and @path_to(link)[..agreed].is_prefix_of(@node(other).path) {
+    agreed < @node(other).path.size
+      and @node(other).path[agreed].input == @path_to(link)[agreed].input
+  }
+
+  @has_root(other)
+  if link is some(place) {
+    path = @node(place.question).path
+    if path.is_prefix_of(@node(other).path) { @passes_through(place.question, other) }
+    if 0 <= agreed < path.size and path[..agreed].is_prefix_of(@node(other).path) {
+      @reads_alike(place.question, other, agreed)
+    }
+  }
+}
+
 // Every input on a node's path is in the index.
 proof fn Tree.is_indexed(self, id: NodeId) {
   require @has(id)
