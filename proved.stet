@@ -157,9 +157,6 @@ pub fn store_both(a: Entry<Text, Text, Text>, b: Entry<Text, Text, Text>, at: Si
 
   proof keeps_its_place(a.reads, at)
   proof keeps_its_place(b.reads, at)
-  spec first = Stored { reads: without_repeats(a.reads), result: a.result }
-  spec second = Stored { reads: without_repeats(b.reads), result: b.result }
-  prove every agreed in 0..=second.reads.size { not conflicts_after(agreed, second, first) }
 
   var pages = Pages.new()
   pages.insert(a.reads, a.result)

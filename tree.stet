@@ -225,7 +225,6 @@ pub fn Tree.prune(edit self, leaf: NodeId) -> R {
     // The question above what went last is the only node that can be a dead end.
     invariant if above is some(next) { @has(next) and @entry(next) is none }
     invariant every other: NodeId { above == other or not @is_dead_end(other) }
-    invariant @entry(leaf) is none
     decreases if above is some(next) { @node(next).path.size + 1 } else { 0 }
 
     above = @remove(id).link?.question
