@@ -251,6 +251,12 @@ pub fn BudgetedMap.drop_input(edit self, input: read I) -> ignorable List<Remove
 
     decreases @map.size
 
+    // What goes isn't one of those that the filter keeps.
+    proof filter_without(
+      @ledger.order,
+      @ledger.place_of(leaf),
+      charge => not reads_input(held, charge, input),
+    )
     dropped.push(take_out(edit @map, edit @ledger, leaf))
   }
 
@@ -319,8 +325,14 @@ fn take_out<I: Key + Copy + Owned, V: Key + Copy + Owned, R: Owned>(
     ledger.has(other) == (other != leaf and (old ledger).has(other))
   }
 
-  reads = map.tree.trace_to(leaf)
-  Removed { reads, result: map.remove(leaf), cost: ledger.remove(leaf) }
+  gone = Removed<I, V, R> {
+    reads: map.tree.trace_to(leaf),
+    result: map.tree.result_at(leaf),
+    cost: ledger.remove(leaf),
+  }
+
+  map.remove(leaf)
+  gone
 }
 
 // The claims above are written in terms of these definitions, which are never compiled.
@@ -383,4 +395,14 @@ pub spec fn reads_input<I: Equal, V, R: Owned>(
   input: I,
 ) -> Bool {
   held.get(charge.leaf) is some(entry) and entry.has_read(input)
+}
+
+// Removing what a filter leaves out makes no difference to it.
+proof fn filter_without(order: [Charge], at: Int, keeps: fn(Charge) -> Bool) {
+  require 0 <= at < order.size and not keeps(order[at])
+  claim order.without(at).filter(keeps) == order.filter(keeps)
+
+  filter_join(order[..at], order[at + 1..], keeps)
+  filter_join(order[..at], order[at..], keeps)
+  filter_join([order[at]], order[at + 1..], keeps)
 }

@@ -334,14 +334,15 @@ pub fn TraceMap.drop_input(edit self, input: read I) -> ignorable Size {
     invariant @size <= size_before
     decreases @size
 
-    _ = @remove(leaf)
+    @remove(leaf)
   }
 
   size_before - @size
 }
 
-// Returns the leaf of one of the entries that read an input, if there are any.
-fn TraceMap.reader_of(self, input: read I) -> NodeId? {
+// Returns the leaf of one of the entries that read an input, if there are any. This and `remove`
+// are inline so that a drop pays for no more calls.
+inline fn TraceMap.reader_of(self, input: read I) -> NodeId? {
   claim if result is some(found) {
     @entries.get(found) is some(entry) and entry.has_read(input)
   } else {
@@ -354,15 +355,13 @@ fn TraceMap.reader_of(self, input: read I) -> NodeId? {
   leaf
 }
 
-// Removes an entry, and returns its result.
-fn TraceMap.remove(edit self, leaf: NodeId) -> R {
+inline fn TraceMap.remove(edit self, leaf: NodeId) {
   proved require @entries.has(leaf)
-  claim (old @entries).get(leaf) is some(entry) and identical(entry.result, result)
   claim identical(@entries, (old @entries).without(leaf)) and @size == old @size - 1
 
+  @tree.prune(leaf)
   @entries = proof_only(@entries.without(leaf))
   @size -= 1
-  @tree.prune(leaf)
 }
 
 // The claims above are written in terms of these definitions, which are never compiled.

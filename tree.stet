@@ -176,8 +176,8 @@ pub fn Tree.graft(edit self, start: Link<V>?, reads: [Read<I, V>], take output: 
   @add(link, :leaf(output))
 }
 
-// Removes a node that has no children, and returns it.
-fn Tree.remove(edit self, id: NodeId) -> Node<I, V, R> {
+// Removes a node that has no children, and returns the question that it hung from.
+fn Tree.remove(edit self, id: NodeId) -> NodeId? {
   proved require @has(id) and @node(id).children.is_empty()
 
   node = @slots[id].take() else never
@@ -191,13 +191,13 @@ fn Tree.remove(edit self, id: NodeId) -> Node<I, V, R> {
 
   link = node.link else {
     @root = none
-    return node
+    return none
   }
 
   edit parent = occupant(edit @slots, link.question)
   parent.children.swap_remove(link.answer)
   if should_shrink(parent.children.size, edit parent.peak) { parent.children.shrink_to_fit() }
-  node
+  link.question
 }
 
 // A hash table keeps the room of what's removed from it, and no other table can use that. So this
@@ -209,29 +209,27 @@ fn should_shrink(size: Size, edit peak: Size) -> Bool {
   is_sparse
 }
 
-// Removes a leaf and returns its result. The questions that led only to it go too. If one of those
-// stayed, lookups would ask it in vain, and it would block traces that no entry conflicts with.
-pub fn Tree.prune(edit self, leaf: NodeId) -> R {
+// Removes a leaf, and the questions that led only to it. If one of those stayed, lookups would ask
+// it in vain, and it would block traces that no entry conflicts with.
+pub fn Tree.prune(edit self, leaf: NodeId) {
   proved require @entry(leaf) is not none and @has_no_dead_ends()
-  claim (old self).entry(leaf) is some(entry) and identical(entry.result, result)
   claim @entry(leaf) is none and @has_no_dead_ends()
   claim every other: NodeId {
     other == leaf or identical(@entry(other), (old self).entry(other))
   }
 
-  node = @remove(leaf)
-  var above = node.link?.question
-  while above is some(id) and @node(id).children.is_empty() {
-    // The question above what went last is the only node that can be a dead end.
-    invariant if above is some(next) { @has(next) and @entry(next) is none }
-    invariant every other: NodeId { above == other or not @is_dead_end(other) }
-    decreases if above is some(next) { @node(next).path.size + 1 } else { 0 }
+  var id = leaf
+  loop {
+    // The node that goes next has no children, and is the only one that can be a dead end.
+    invariant @has(id)
+      and @node(id).children.is_empty()
+      and every other: NodeId { other == id or not @is_dead_end(other) }
+    invariant id == leaf or (@entry(id) is none and @entry(leaf) is none)
+    decreases @node(id).path.size
 
-    above = @remove(id).link?.question
+    id = @remove(id) else return
+    if not @node(id).children.is_empty() { return }
   }
-
-  :leaf(output) = take node.content else panic("only a leaf is pruned")
-  output
 }
 
 // Returns one of the questions that ask for an input, if there are any.

@@ -2,18 +2,20 @@ test "pruning leaves nothing behind, and a steady turnover needs no more memory"
   var tree = Tree<Int, Int, Int>.new()
   for input in 0..1000 {
     question = tree.add(none, :question(input))
-    _ = tree.prune(tree.add(Link { question, answer: 0 }, :leaf(0)))
+    tree.prune(tree.add(Link { question, answer: 0 }, :leaf(0)))
   }
 
   expect tree.slots.size == 2 and tree.root is none and tree.askers.is_empty()
 }
 
-test "pruning returns the leaf's result, and keeps the questions that lead elsewhere" {
+test "pruning keeps the questions that lead elsewhere" {
   var tree = Tree<Int, Int, Text>.new()
   top = tree.add(none, :question(1))
   kept = tree.add(Link { question: top, answer: 0 }, :leaf("kept"))
   gone = tree.graft(Link { question: top, answer: 1 }, [Read { input: 2, value: 0 }], "gone")
-  expect tree.prune(gone) == "gone" and tree.question_for(2) is none
+  expect tree.result_at(gone) == "gone"
+  tree.prune(gone)
+  expect tree.question_for(2) is none
   expect tree.trace_to(kept) == [Read { input: 1, value: 0 }] and tree.result_at(kept) == "kept"
 }
 
