@@ -401,8 +401,4 @@ pub spec fn reads_input<I: Equal, V, R: Owned>(
 proof fn filter_without(order: [Charge], at: Int, keeps: fn(Charge) -> Bool) {
   require 0 <= at < order.size and not keeps(order[at])
   claim order.without(at).filter(keeps) == order.filter(keeps)
-
-  filter_join(order[..at], order[at + 1..], keeps)
-  filter_join(order[..at], order[at..], keeps)
-  filter_join([order[at]], order[at + 1..], keeps)
 }
