@@ -270,6 +270,7 @@ pub fn Tree.leaf_under(self, top: NodeId) -> NodeId {
 
 pub fn Tree.result_at(self, leaf: NodeId) -> read R {
   proved require @entry(leaf) is not none
+  claim @entry(leaf) is some(entry) and identical(entry.result, result)
 
   :leaf(output) = @node(leaf).content else panic("only a leaf has a result")
   output
