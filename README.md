@@ -82,7 +82,81 @@ given. A conflict also copies the stored entry. On average, `drop_input` takes t
 the traces that it removes, however large the map is. A map's memory goes by the most that it has
 held at once, and not by how much it has dropped. Repeats take no room.
 
+## Keeping it within a budget
+A `TraceMap` only grows, until you drop an input. A `BudgetedMap` has the same rules, but gives each
+entry a cost, and evicts the least recently used entries to keep the total within its budget.
+
+```stet
+import me/tracemap { BudgetedMap, Conflict, InputChanged, OverBudget, Read }
+
+type Pages = BudgetedMap<Text, Text, Text>
+
+fn main() {
+  // Each page costs its size in bytes, so there's room for two.
+  var pages = Pages.new(budget: 30)
+  serve(edit pages, "/home")  // rendered <p>/home</p>
+  serve(edit pages, "/shop")  // rendered <p>/shop</p>
+  serve(edit pages, "/home")  // cached <p>/home</p>
+  serve(edit pages, "/help")  // rendered <p>/help</p>, and then: evicted <p>/shop</p>
+
+  // This prints: 2 pages cost 24 of 30
+  Console.print("{pages.size()} pages cost {pages.total_cost()} of {pages.budget}")
+
+  // This prints: evicted <p>/home</p>
+  for gone in pages.set_budget(20) { Console.print("evicted {gone.result}") }
+}
+
+fn serve(edit pages: Pages, url: Text) {
+  if pages.get(_ => url) is some(page) {
+    Console.print("cached {page}")
+    return
+  }
+
+  page = "<p>{url}</p>"
+  Console.print("rendered {page}")
+  stored = pages.insert([Read { input: "url", value: url }], page, cost: page.size) catch refusal {
+    match refusal {
+      InputChanged(change) => Console.print("render it again: {change}")
+      Conflict(conflict) => Console.print("the renderer has a bug: {conflict}")
+      OverBudget(over) => Console.print("too large to keep: {over}")
+    }
+
+    return
+  }
+
+  // If a result names a file, this is where to delete it.
+  for gone in stored.evicted { Console.print("evicted {gone.result}") }
+}
+```
+
+| Call | What it does |
+|-|-|
+| `get(ask)` | Looks up a result as above, and *uses* the entry that it returns. So it edits the map. |
+| `peek(ask)` | Asks and answers as `get` does, but uses nothing, and works on a map that you may only read. |
+| `insert(reads, result, cost)` | Stores an entry as above, and uses it. Returns `is_new`, and the entries that were `evicted` to make room, in the order they went. One that was already there keeps its first cost, and evicts nothing. |
+| `set_budget(budget)` | Changes the budget, and returns the entries that were evicted to fit it, in the order they went. |
+| `drop_input(input)` | Removes every entry that read the input, and returns them in any order. |
+| `budget`, `total_cost()`, `size()` | The budget, the sum of the entries' costs, and their number. |
+
+Budgets and costs go from 0 to 2^56, and a cost that's left out, or is 0, counts as 1. A total that
+equals the budget fits. Each entry that's handed back is a `Removed`, with its `reads`, `result` and
+`cost`, and you may ignore them. To be handed all that's left, set the budget to 0.
+
+A trace is judged before anything is evicted, and a refusal evicts and uses nothing. A new entry
+that has neither of the other faults fails with an `OverBudget` if its `cost` is more than the whole
+`budget`.
+
+A result that's found or handed back is a `Frozen`, so it isn't copied, however large it is, and you
+can still read it after it's evicted. It prints and can be passed as the result itself. To compare
+it or give it a default, write `.value`, as in `pages.get(ask)?.value else "a miss"`.
+
+On average, a use or an eviction takes time in proportion to that entry's trace, however large the
+map is. Storing an entry again also compares the two results. Memory goes by the most that the map
+has held at once. Only the costs that you give are counted, so for a budget in bytes, add a few
+hundred for each read, and the size of any long value, such as a URL that a visitor chose.
+
 ## What's proved
+Of a `TraceMap`:
 - A lookup returns a result only if every input in its trace matches, and never misses an entry
   that matches.
 - A lookup asks along one path, in order, and never for the same input twice. It calls `ask` just
@@ -101,24 +175,46 @@ held at once, and not by how much it has dropped. Repeats take no room.
 - In a map of fewer than 2^56 entries, no lookup, insert or drop panics or runs forever, unless your
   `ask` does.
 
+Of a `BudgetedMap`:
+- The total is the sum of the entries' costs, each of which is at least 1, and is never over the
+  budget when a call returns.
+- A store or a change of budget evicts the least recently used entries, and stops as soon as the
+  total fits. It hands back just those, in that order, each with its trace, result and cost, and
+  leaves the others as they were.
+- A drop removes every entry that read the input and no other, and hands back each of them once. The
+  others keep their costs and their order.
+- A store, a store of what's already there and a hit each make their entry the most recently used.
+  The last two change nothing else, and a miss, a failed lookup or a refusal changes nothing at all.
+- A lookup or a peek returns a result only if its whole trace matches, and never misses an entry
+  that matches. A lookup fails just when `ask` does.
+- A trace is refused for two values or a conflict just as above, going by all that the map held. Any
+  other is refused just when it's new and costs more than the budget, and the refusal holds both.
+- After a store that isn't refused, every context that agrees with its reads finds your result. Any
+  result that a context found before is still found, or was handed back.
+- In a map of fewer than 2^56 entries, none of these calls panics or runs forever, unless your `ask`
+  does.
+
 The proofs stop at the types and the `ask` that they're checked for. That's a map of Text, and an
 `ask` that changes nothing and, for a given input, always gives the same answer or always fails.
 They say nothing of time or memory, or of whether your trace has all the reads that you really made.
-Your release build proves some of the tree's rules again for your own types, which takes a few
-seconds.
+Your release build proves some of the package's rules again for your own types, which takes a few
+seconds for each kind of map.
 
 ## What's only tested
 - An `ask` that changes something, or answers differently when it's asked again. Its questions and
   results are compared with a plain list's, where a question has up to five answers.
+- Which questions a `BudgetedMap` asks. It asks them by the same code as a `TraceMap`, and they're
+  compared with a plain list's.
 - Maps of other types, a result that's a NaN, and the messages of refusals.
 - That a renderer which depends only on what it reads is never refused, and that a hit is what it
   would render now, if each input is dropped when the data behind it changes.
 - That a map which is filled and thinned again and again stays within a limit on memory, and so does
-  one whose traces are mostly repeats.
+  one whose traces are mostly repeats. So does a map with a budget, whatever passes through it.
 - Size: a million entries, a question with a million answers, and traces of a million reads, with
-  and without repeats or a change. Their limit on time is loose, so it catches quadratic work, but
-  not a slowdown of a few times.
+  and without repeats or a change. With a budget, also two million URLs through room for 100,000,
+  and a million hits on a page of 10 MB. Their limits on time are loose, so they catch quadratic
+  work, but not a slowdown of a few times.
 
 ## What's checked at run time
-Guards on indexes and counts, and a few checks of the tree's links, stay in the built code. Only a
+Guards on indexes and counts, and a few checks of the map's links, stay in the built code. Only a
 bug could make one panic, and for a map of Text it's proved that none does.
