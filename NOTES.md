@@ -1,7 +1,15 @@
 # Notes
 
 ## Open questions
-None.
+**What should happen when the pinned entries alone leave no room?** That's when a budget is lowered
+below their costs, or a new entry fits the budget but not beside them. With a budget of 10 and a
+pinned entry that costs 3, a budget of 2 does it, and so does a store at cost 8.
+
+The ticket for pins says that a pinned entry isn't evicted. But the total can't go over the budget
+(rule 7), such a store can't be refused (rule 4), and it can't evict its own entry (rule 5). The
+ticket names none of those rules, so they're kept: **in just that case, pinned entries are evicted
+too,** after all the others, and are handed back as usual (rule 9). To make a pin absolute, rule 4
+would need another refusal, and a change of budget would have to be able to fail.
 
 ## Rules that must always hold
 1. I get a result only if every input in its trace has the value that it had when I stored it.
@@ -20,8 +28,11 @@ None.
    never causes a question or a refusal.
 7. In a map with a budget, the total is the sum of the entries' costs, and is never over the budget
    when a call returns.
-8. An entry leaves such a map only by a drop or an eviction, is then handed back just once, and is
-   never evicted while a less recently used one stays.
+8. An entry leaves such a map only by a drop or an eviction, and is then handed back just once.
+   Eviction passes over pinned entries, and takes the others least recently used first.
+9. A pinned entry is evicted only if the pinned entries, with any that's being stored, cost more
+   than the budget. They then go after all the others, least recently used first.
+10. Pinning or unpinning evicts nothing, and changes no entry's trace, result or cost.
 
 ## Other rules
 - A trace is *shortened* by leaving out each read of an input that it has already read with the same
@@ -43,14 +54,21 @@ None.
   can't be given one later.
 - A budget or a cost is a whole number from 0 to 2^56. A cost that's left out, or is 0, counts as 1,
   and is 1 in a refusal and in what's handed back. So a budget of 0 holds nothing.
-- An entry is *used* when it's stored, when it's stored again, and when a lookup returns it. A peek,
-  a miss, a failed lookup, a refusal and being shown in a conflict use nothing.
-- A store or a lower budget evicts the least recently used entries until the total fits, and no
-  further. A total that equals the budget fits.
+- An entry is *used* when it's stored, when it's stored again, when a lookup returns it, and when
+  pinning or unpinning finds it, whether or not it was pinned. A peek, a miss, a failed lookup, a
+  refusal and being shown in a conflict use nothing.
+- A store or a lower budget evicts entries until the total fits, and no further. A total that equals
+  the budget fits.
+- Pinning and unpinning ask for inputs just as a lookup does, and say whether they found an entry.
+  If they miss, or I fail to answer, nothing changes.
+- A new entry isn't pinned, even if one with its trace was before. Pins don't add up, so one unpin
+  undoes any number of them. An entry stays pinned when it's looked up or stored again.
+- A pinned entry is found, conflicts and is dropped like any other, and counts in the size and the
+  total.
 - A trace is judged before anything is evicted, in this order: two values for one input, a conflict,
   already there, and a cost over the whole budget. One that's already there keeps its first cost,
   and evicts nothing.
 - What's evicted is handed back in the order it went, and what's dropped in any order, each with its
   shortened trace, its result and its cost.
-- On average, a use or an eviction takes time in proportion to that entry's trace. Memory goes by
-  the most that the map has held at once.
+- On average, a use or an eviction takes time in proportion to that entry's trace, however many
+  entries are pinned. Memory goes by the most that the map has held at once.
