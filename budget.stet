@@ -170,7 +170,7 @@ pub fn BudgetedMap.insert<I: Key + Copy + Owned, V: Key + Copy + Owned, R: Equal
       // The entry joins the tree first, since an eviction could prune the place where it hangs. It
       // joins the ledger last, so it can't be evicted itself.
       evicted = evict(edit @map, edit @ledger, @budget - counted)
-      @ledger.add(leaf, counted)
+      @ledger.add(leaf, counted, is_pinned: false)
       Insertion { is_new: true, evicted }
     }
   }
@@ -302,7 +302,7 @@ fn evict<I: Key + Copy + Owned, V: Key + Copy + Owned, R: Owned>(
 
     decreases map.size
 
-    leaf = ledger.oldest else panic("a ledger that has a total has an entry")
+    leaf = ledger.first else panic("a ledger that has a total has an entry")
     evicted.push(take_out(edit map, edit ledger, leaf))
   }
 

@@ -1,20 +1,24 @@
-// Keeps each entry's cost, and the order in which the entries were last used. It's a doubly linked
-// list in an arena, so every step takes the same time however many entries there are.
+// Keeps each entry's cost, and the order in which the entries would be evicted. The unpinned ones
+// come first and then the pinned, each with the least recently used first, so an eviction never has
+// to step over a pin. It's a doubly linked list in an arena, so every step takes the same time
+// however many entries there are.
 
 import ./tree { NodeId }
 
-// An entry's leaf in the tree, and what the entry costs.
-pub data Charge { leaf: NodeId, cost: Size }
+// An entry's leaf in the tree, what the entry costs, and whether it's pinned.
+pub data Charge { leaf: NodeId, cost: Size, is_pinned: Bool }
 
-data Line { cost: Size, older: NodeId?, newer: NodeId? }
+data Line { cost: Size, is_pinned: Bool, previous: NodeId?, next: NodeId? }
 
 pub type Ledger {
   // Each entry's line is at its leaf's id. The tree reuses those, so this is never the longer list.
   lines: List<Line?> = [],
-  pub readonly oldest: NodeId? = none,
-  newest: NodeId? = none,
+  pub readonly first: NodeId? = none,
+  last_unpinned: NodeId? = none,
+  last: NodeId? = none,
   pub readonly total: Size = 0,
-  // What the links spell, with the least recently used entry first.
+  pub readonly pinned_count: Size = 0,
+  // What the links spell.
   pub readonly order: ProofOnly<List<Charge>> = proof_only([]),
 }
   claim @total == @order.sum(charge => charge.cost)
@@ -25,13 +29,18 @@ pub type Ledger {
   claim every j in 0..@order.size {
     every i in 0..j { @order[i].leaf != @order[j].leaf }
   }
-  // The real fields agree with it.
-  claim @oldest == leaf_at(@order, 0) and @newest == leaf_at(@order, @order.size - 1)
+  // The pinned entries come last.
+  claim @pinned_count == pins_in(@order)
+  claim every at, charge in @order { charge.is_pinned == (at >= @order.size - @pinned_count) }
+  // The real fields agree with the order.
+  claim @first == leaf_at(@order, 0) and @last == leaf_at(@order, @order.size - 1)
+  claim @last_unpinned == leaf_at(@order, @order.size - @pinned_count - 1)
   claim every at, charge in @order {
     line_in(@lines, charge.leaf) is some(line)
       and line.cost == charge.cost
-      and line.older == leaf_at(@order, at - 1)
-      and line.newer == leaf_at(@order, at + 1)
+      and line.is_pinned == charge.is_pinned
+      and line.previous == leaf_at(@order, at - 1)
+      and line.next == leaf_at(@order, at + 1)
   }
 
 spec fn leaf_at(order: [Charge], at: Int) -> NodeId? {
@@ -51,26 +60,49 @@ pub spec fn Ledger.place_of(self, leaf: NodeId) -> Int {
   @order.find_where(charge => charge.leaf == leaf) else -1
 }
 
-// An order, after a use of the entry at one of its places.
+pub spec fn pins_in(order: [Charge]) -> Int { order.count(charge => charge.is_pinned) }
+
+// An order, with one more entry as the most recently used. That goes behind all the others, or just
+// ahead of the pinned ones if it isn't pinned itself.
+pub spec fn with_newest(order: [Charge], charge: Charge) -> [Charge] {
+  at = if charge.is_pinned { order.size } else { order.size - pins_in(order) }
+  order[..at] + [charge] + order[at..]
+}
+
+// An order, after a use of the entry at one of its places, which leaves that entry pinned or not.
+pub spec fn after_pinning(order: [Charge], at: Int, is_pinned: Bool) -> [Charge] {
+  require 0 <= at < order.size
+
+  with_newest(order.without(at), Charge { ..order[at], is_pinned })
+}
+
+// The same, for a use that leaves its pin as it was.
 pub spec fn after_use(order: [Charge], at: Int) -> [Charge] {
   require 0 <= at < order.size
 
-  order.without(at) + [order[at]]
+  with_newest(order.without(at), order[at])
 }
 
 pub fn Ledger.new() -> Ledger { Ledger {} }
 
 // Adds an entry as the most recently used.
-pub fn Ledger.add(edit self, leaf: NodeId, cost: Size) {
+pub fn Ledger.add(edit self, leaf: NodeId, cost: Size, is_pinned: Bool) {
   proved require not @has(leaf)
-  claim @order == old @order + [Charge { leaf, cost }]
+  claim @order == with_newest(old @order, Charge { leaf, cost, is_pinned })
   claim every other: NodeId { @has(other) == (other == leaf or (old self).has(other)) }
 
-  @order = proof_only(@order + [Charge { leaf, cost }])
+  @order = proof_only(with_newest(@order, Charge { leaf, cost, is_pinned }))
+  previous = if is_pinned { @last } else { @last_unpinned }
+  next = if previous is some(id) {
+    replace(edit line_of(edit @lines, id).next, leaf)
+  } else {
+    replace(edit @first, leaf)
+  }
+
+  if next is some(id) { line_of(edit @lines, id).previous = leaf } else { @last = leaf }
   @lines.grow_to(leaf + 1, none)
-  @lines[leaf] = Line { cost, older: @newest, newer: none }
-  if @newest is some(older) { line_of(edit @lines, older).newer = leaf } else { @oldest = leaf }
-  @newest = leaf
+  @lines[leaf] = Line { cost, is_pinned, previous, next }
+  if is_pinned { @pinned_count += 1 } else { @last_unpinned = leaf }
   @total += cost
 }
 
@@ -84,9 +116,12 @@ pub fn Ledger.remove(edit self, leaf: NodeId) -> Size {
   claim every other: NodeId { @has(other) == (other != leaf and (old self).has(other)) }
 
   @order = proof_only(@order.without(at))
-  Line { cost, older, newer } = @lines[leaf].take() else panic("only an entry's line is removed")
-  if older is some(id) { line_of(edit @lines, id).newer = newer } else { @oldest = newer }
-  if newer is some(id) { line_of(edit @lines, id).older = older } else { @newest = older }
+  Line { cost, is_pinned, previous, next } =
+    @lines[leaf].take() else panic("only an entry's line is removed")
+  if previous is some(id) { line_of(edit @lines, id).next = next } else { @first = next }
+  if next is some(id) { line_of(edit @lines, id).previous = previous } else { @last = previous }
+  if @last_unpinned == leaf { @last_unpinned = previous }
+  if is_pinned { @pinned_count -= 1 }
   @total -= cost
   cost
 }
@@ -97,8 +132,18 @@ pub fn Ledger.mark_used(edit self, leaf: NodeId) {
   claim @order == after_use(old @order, (old self).place_of(leaf)) and @total == old @total
   claim every other: NodeId { @has(other) == (old self).has(other) }
 
+  @set_pinned(leaf, line_of(@lines, leaf).is_pinned)
+}
+
+// Pins or unpins an entry, and makes it the most recently used.
+pub fn Ledger.set_pinned(edit self, leaf: NodeId, is_pinned: Bool) {
+  proved require @has(leaf)
+  claim @order == after_pinning(old @order, (old self).place_of(leaf), is_pinned)
+  claim @total == old @total
+  claim every other: NodeId { @has(other) == (old self).has(other) }
+
   cost = @remove(leaf)
-  @add(leaf, cost)
+  @add(leaf, cost, is_pinned)
 }
 
 fn line_of(lines: List<Line?>, leaf: NodeId) -> edit Line {
