@@ -1,4 +1,5 @@
 // A TraceMap that stays within a budget, by evicting the entries that were used least recently.
+// Pinned entries go only as a last resort, when they alone leave no room.
 //
 // It's a type of its own because its lookups edit it, and its stores have more to say. A TraceMap
 // and its callers pay for none of that.
@@ -50,6 +51,13 @@ pub fn BudgetedMap.total_cost(self) -> Size {
   @ledger.total
 }
 
+// The number of entries that are pinned.
+pub fn BudgetedMap.pinned_count(self) -> Size {
+  claim result == @order().count(charge => charge.is_pinned)
+
+  @ledger.pinned_count
+}
+
 // Looks up a result as `TraceMap.get` does, and makes its entry the most recently used. The result
 // isn't copied, and can still be read after it's evicted.
 pub fn BudgetedMap.get<I: Key + Copy + Owned, V: Key + Copy + Owned, R: Owned, E>(
@@ -85,9 +93,38 @@ pub fn BudgetedMap.peek<I: Key + Copy + Owned, V: Key + Copy + Owned, R: Owned, 
   try @map.get(ask)
 }
 
+// Asks as `get` does, pins and uses the entry that it finds, and says whether there was one.
+// Eviction passes over a pinned entry, unless the pinned entries alone leave no room.
+pub fn BudgetedMap.pin<I: Key + Copy + Owned, V: Key + Copy + Owned, R: Owned, E>(
+  edit self,
+  ask: fn(I) -> V fails E,
+) -> ignorable Bool fails E {
+  @set_pinned(ask, is_pinned: true)
+}
+
+// Asks as `get` does, unpins and uses the entry that it finds, and says whether there was one. Pins
+// don't add up, so this undoes any number of them.
+pub fn BudgetedMap.unpin<I: Key + Copy + Owned, V: Key + Copy + Owned, R: Owned, E>(
+  edit self,
+  ask: fn(I) -> V fails E,
+) -> ignorable Bool fails E {
+  @set_pinned(ask, is_pinned: false)
+}
+
+fn BudgetedMap.set_pinned<I: Key + Copy + Owned, V: Key + Copy + Owned, R: Owned, E>(
+  edit self,
+  ask: fn(I) -> V fails E,
+  is_pinned: Bool,
+) -> Bool fails E {
+  leaf = @map.find(ask) else return false
+  @ledger.set_pinned(leaf, is_pinned)
+  true
+}
+
 // Stores a result as `TraceMap.insert` does, makes it the most recently used, and evicts others
-// until it fits. A cost of 0 counts as 1. An entry that was already there keeps its first cost, and
-// a new one is refused if it costs more than the whole budget. A refusal changes nothing.
+// until it fits. A cost of 0 counts as 1. An entry that was already there keeps its first cost and
+// its pin, and a new one is refused if it costs more than the whole budget. A refusal changes
+// nothing.
 pub fn BudgetedMap.insert<I: Key + Copy + Owned, V: Key + Copy + Owned, R: Equal + Copy + Owned>(
   edit self,
   reads: [Read<I, V>],
@@ -195,8 +232,8 @@ pub fn BudgetedMap.set_budget(edit self, budget: Size) -> ignorable List<Removed
   evict(edit @map, edit @ledger, budget)
 }
 
-// Removes every entry that read this input, whatever value it saw, and returns them in no
-// particular order.
+// Removes every entry that read this input, whatever value it saw and even if it's pinned, and
+// returns them in no particular order.
 pub fn BudgetedMap.drop_input(edit self, input: read I) -> ignorable List<Removed<I, V, R>> {
   spec held = (old self).entries()
   spec was = (old self).order()
@@ -264,7 +301,7 @@ pub fn BudgetedMap.drop_input(edit self, input: read I) -> ignorable List<Remove
   dropped
 }
 
-// Evicts the least recently used entries until the total is within a limit, and returns them.
+// Evicts entries in the ledger's order until the total is within a limit, and returns them.
 fn evict<I: Key + Copy + Owned, V: Key + Copy + Owned, R: Owned>(
   edit map: TraceMap<I, V, Frozen<R>>,
   edit ledger: Ledger,
@@ -337,7 +374,7 @@ fn take_out<I: Key + Copy + Owned, V: Key + Copy + Owned, R: Owned>(
 
 // The claims above are written in terms of these definitions, which are never compiled.
 
-// An entry's leaf, and its cost.
+// An entry's leaf, its cost, and whether it's pinned.
 pub type Charge = ledger.Charge
 
 // Entries, each under its leaf.
@@ -345,7 +382,8 @@ pub type Held<I, V, R: Owned> = SpecMap<NodeId, Stored<I, V, Frozen<R>>>
 
 pub spec fn BudgetedMap.entries(self) -> Held<I, V, R> { @map.entries }
 
-// Each entry once, with the least recently used first.
+// Each entry once, in the order of eviction: the unpinned and then the pinned, each with the least
+// recently used first.
 pub spec fn BudgetedMap.order(self) -> [Charge] { @ledger.order }
 
 // Whether a lookup found the result of every entry that matches, and of no other.

@@ -180,3 +180,105 @@ test "a drop hands back its entries, and frees their cost" {
   pages.drop_input("language")
   expect pages.total_cost() == 0 and pages.size() == 0
 }
+
+test "a store passes over a pinned entry" {
+  var pages = abc()
+  expect pages.pin(_ => "a")
+  expect dialog(edit pages, "url=b") == "url? B" and dialog(edit pages, "url=c") == "url? C"
+  expect pages.insert(reads("url=d"), "D", cost: 3).evicted == [b()]
+  expect pages.total_cost() == 10 and pages.pinned_count() == 1
+  expect dialog(edit pages, "url=a") == "url? A"
+}
+
+test "the entries that aren't pinned go least recently used first" {
+  var pages = abc()
+  pages.pin(_ => "b")
+  expect dialog(edit pages, "url=c") == "url? C" and dialog(edit pages, "url=a") == "url? A"
+  expect pages.insert(reads("url=d"), "D", cost: 7).evicted == [c(), a()]
+  expect pages.total_cost() == 10 and pages.size() == 2
+}
+
+test "one unpin undoes two pins, and is a use" {
+  var pages = abc()
+  expect pages.pin(_ => "a") and pages.pin(_ => "a") and pages.pinned_count() == 1
+  expect dialog(edit pages, "url=b") == "url? B"
+  expect pages.unpin(_ => "a") and pages.pinned_count() == 0
+  expect pages.insert(reads("url=d"), "D", cost: 10).evicted == [c(), b(), a()]
+}
+
+fn no_answer(_input: Str) -> Text { fail Unavailable {} }
+
+test "a pin that misses or fails changes nothing, and unpinning uses an entry that isn't pinned" {
+  var pages = abc()
+  expect not pages.pin(_ => "z") and not pages.unpin(_ => "z")
+  expect pages.pin(input => no_answer(input)) fails Unavailable {}
+  expect pages.unpin(input => no_answer(input)) fails Unavailable {}
+  expect pages.pinned_count() == 0
+
+  expect pages.unpin(_ => "a")
+  expect pages.insert(reads("url=d"), "D", cost: 1).evicted == [b()] and pages.total_cost() == 8
+}
+
+test "a pinned entry conflicts like any other, and a lower budget passes over it" {
+  var pages = abc()
+  pages.pin(_ => "a")
+  expect not pages.insert(reads("url=a"), "A", cost: 9).is_new
+  expect pages.insert(reads("url=a"), "X") fails Conflict { agreed: 1, .. }
+  expect dialog(edit pages, "url=b") == "url? B" and dialog(edit pages, "url=c") == "url? C"
+  expect pages.set_budget(3) == [b(), c()]
+  expect pages.total_cost() == 3 and pages.pinned_count() == 1
+}
+
+test "pinning asks as a lookup does, and the entry outlasts those that share its questions" {
+  var pages = Pages.new(budget: 2), said = ""
+  pages.insert(reads("language=en region=US"), "Howdy")
+  expect pages.pin(input => answer("language=en region=US theme=dark", input, edit said))
+  expect said == "language? region? "
+
+  expect pages.insert(reads("language=fr"), "Bonjour").evicted.is_empty()
+  expect pages.insert(reads("language=en region=GB"), "Hello").evicted
+    == [removed("language=fr", "Bonjour", 1)]
+  expect pages.insert(reads("language=de"), "Hallo").evicted
+    == [removed("language=en region=GB", "Hello", 1)]
+  expect dialog(edit pages, "language=en region=US") == "language? region? Howdy"
+}
+
+test "a drop removes a pinned entry, and its pin doesn't pass to a new one" {
+  var pages = Pages.new(budget: 2)
+  pages.insert(reads("url=a"), "A")
+  pages.pin(_ => "a")
+  expect pages.drop_input("url") == [removed("url=a", "A", 1)] and pages.pinned_count() == 0
+
+  pages.insert(reads("url=a"), "A")
+  pages.insert(reads("url=b"), "B")
+  expect pages.pinned_count() == 0 and pages.set_budget(1) == [removed("url=a", "A", 1)]
+}
+
+// The next two are the open question in NOTES.md. A was pinned first, but B is the less recently
+// used of the two.
+fn with_a_and_b_pinned() -> Pages {
+  var pages = abc()
+  expect pages.pin(_ => "a") and pages.pin(_ => "b")
+  expect dialog(edit pages, "url=a") == "url? A" and dialog(edit pages, "url=c") == "url? C"
+  pages
+}
+
+test "a store evicts pinned entries only if it can't fit beside them" {
+  (cost, evicted) = each<(Size, List<Removed<Text, Text, Text>>)>(
+    (4, [c()]),
+    (5, [c(), b()]),
+    (10, [c(), b(), a()]),
+  )
+  var pages = with_a_and_b_pinned()
+  expect pages.insert(reads("url=d"), "D", cost: 11) fails OverBudget { cost: 11, budget: 10 }
+  expect pages.insert(reads("url=d"), "D", cost).evicted == evicted
+  expect pages.pinned_count() == 3 - evicted.size and pages.total_cost() <= 10
+  expect dialog(edit pages, "url=d") == "url? D"
+}
+
+test "a lower budget evicts pinned entries only if they cost more than it" {
+  var pages = with_a_and_b_pinned()
+  expect pages.set_budget(6) == [c()] and pages.pinned_count() == 2
+  expect pages.set_budget(5) == [b()] and pages.pinned_count() == 1 and pages.total_cost() == 3
+  expect pages.set_budget(0) == [a()] and pages.pinned_count() == 0 and pages.size() == 0
+}
