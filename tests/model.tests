@@ -201,11 +201,14 @@ test "it agrees with the list through a long run of wider questions" {
 }
 
 // The rest does the same for a map with a budget. Its list is in order of use, with the least
-// recently used entry first.
+// recently used entry first, whether or not it's pinned.
 
 type Budgeted = BudgetedMap<Input, u8, Bool>
 data Priced { entry: Stored, cost: Int }
-data Model { budget: Int, held: List<Priced> = [] }
+data Model { budget: Int, held: List<Priced> = [], pinned: List<Stored> = [] }
+
+// The calls that ask for inputs.
+type Lookup = get | peek | pin | unpin
 
 // A run's costs and budgets are these times its unit, so they can come close to 2^56.
 type Cost = Int where 0 <= it <= 6
@@ -215,8 +218,7 @@ type Budget = Int where 0 <= it <= 64
 type BudgetStep =
   | plain(Step, Cost)
   | again(u8, Cost)
-  | look_up(u8, Stored)
-  | peek(u8, Stored)
+  | look_up(Lookup, u8, Stored)
   | set_budget(Budget)
 
 fn Model.total(self) -> Int { @held.sum(priced => priced.cost) }
@@ -228,9 +230,17 @@ fn Model.use(edit self, at: Int) {
   @held.push(priced)
 }
 
+fn Model.unpin(edit self, entry: Stored) { @pinned.retain(other => other != entry) }
+
 fn Model.make_room(edit self, cost: Int) -> List<Priced> {
   var evicted = List<Priced>()
-  while @total() + cost > @budget { evicted.push(@held.remove(0)) }
+  while @total() + cost > @budget {
+    // If only pinned entries are left, the least recently used of them has to go.
+    gone = @held.remove(@held.find_where(priced => not @pinned.has(priced.entry)) else 0)
+    @unpin(gone.entry)
+    evicted.push(gone)
+  }
+
   evicted
 }
 
@@ -281,7 +291,7 @@ fn store_in_both(edit cache: Budgeted, edit model: Model, given: Stored, given_c
 
 // A context is a list of reads, where the first for each input counts. `ask` fails for an input
 // that has none.
-fn look_up_in_both(edit cache: Budgeted, edit model: Model, context: [Reading], is_peek: Bool) {
+fn look_up_in_both(edit cache: Budgeted, edit model: Model, context: [Reading], lookup: Lookup) {
   var questions = List<Input>(), place: Int? = none
   for at, entry in model.entries() {
     mismatch = entry.reads.find_where(seen => first_value(context, seen.input) != seen.value)
@@ -292,18 +302,28 @@ fn look_up_in_both(edit cache: Budgeted, edit model: Model, context: [Reading], 
 
   is_unanswered = questions.any(input => first_value(context, input) is none)
   var asked = List<Input>()
-  found = (if is_peek {
-    cache.peek(input => answer_from(context, input, edit asked))
-  } else {
-    cache.get(input => answer_from(context, input, edit asked))
-  }) catch _ {
+  expected = place.map(at => model.held[at].entry.result)
+  is_right = match lookup {
+    :get => cache.get(input => answer_from(context, input, edit asked))?.value == expected
+    :peek => cache.peek(input => answer_from(context, input, edit asked))?.value == expected
+    :pin => cache.pin(input => answer_from(context, input, edit asked)) == (place is not none)
+    :unpin => cache.unpin(input => answer_from(context, input, edit asked)) == (place is not none)
+  } catch _ {
     expect is_unanswered and asked == questions
     return
   }
 
-  expect not is_unanswered and asked == questions
-  expect found?.value == place.map(at => model.held[at].entry.result)
-  if not is_peek and place is some(at) { model.use(at) }
+  expect not is_unanswered and asked == questions and is_right
+  at = place else return
+  entry = model.held[at].entry
+  match lookup {
+    :peek => return
+    :get => {}
+    :pin => model.pinned.push_unique(entry)
+    :unpin => model.unpin(entry)
+  }
+
+  model.use(at)
 }
 
 fn answer_from(context: [Reading], input: Input, edit asked: List<Input>) -> u8 {
@@ -314,6 +334,7 @@ fn answer_from(context: [Reading], input: Input, edit asked: List<Input>) -> u8 
 fn drop_from_both(edit cache: Budgeted, edit model: Model, input: Input) {
   expected = model.held.filter(priced => priced.entry.reads.any(seen => seen.input == input))
   model.held.retain(priced => not expected.has(priced))
+  for priced in expected { model.unpin(priced.entry) }
   dropped = as_priced(cache.drop_input(input))
   expect dropped.size == expected.size and expected.all(priced => dropped.has(priced))
 }
@@ -341,9 +362,9 @@ fn run_with_budget(steps: [BudgetStep], width: Width, budget: Budget, unit: Size
         entry = copy model.held[Int(pick) % model.held.size].entry
         store_in_both(edit cache, edit model, entry, cost * unit)
       }
-      :look_up(pick, rest) | :peek(pick, rest) => {
+      :look_up(lookup, pick, rest) => {
         context = context_for(model, pick, narrowed(rest, width))
-        look_up_in_both(edit cache, edit model, context, is_peek: step is :peek(_, _))
+        look_up_in_both(edit cache, edit model, context, lookup)
       }
       :set_budget(units) => {
         model.budget = units * unit
@@ -353,10 +374,11 @@ fn run_with_budget(steps: [BudgetStep], width: Width, budget: Budget, unit: Size
 
     expect cache.budget == model.budget and cache.size() == model.held.size
     expect cache.total_cost() == model.total() and cache.total_cost() <= cache.budget
+    expect cache.pinned_count() == model.pinned.size
 
-    // Emptying a copy shows all that the map holds, and the order of use.
-    var emptied = copy cache
-    expect as_priced(emptied.set_budget(0)) == model.held
+    // Emptying a copy shows all that the map holds, and the order of eviction.
+    var emptied = copy cache, emptied_model = Model { ..copy model, budget: 0 }
+    expect as_priced(emptied.set_budget(0)) == emptied_model.make_room(0)
   }
 }
 
@@ -368,8 +390,8 @@ test "a map with a budget agrees with a list in order of use" (
   run_with_budget(steps, width, budget, unit: each(1, 1 << 50))
 }
 
-// Mixes uses and changes of budget into a long run.
-fn long_run_with_budget(seed: Int) -> List<BudgetStep> {
+// Mixes uses and changes of budget into a long run. Most of the uses are drawn from `lookups`.
+fn long_run_with_budget(seed: Int, lookups: [Lookup]) -> List<BudgetStep> {
   var rng = random.new(seed + 100), steps = List<BudgetStep>()
   for step in long_run(seed) {
     steps.push(:plain(step, rng.below(7)))
@@ -377,8 +399,8 @@ fn long_run_with_budget(seed: Int) -> List<BudgetStep> {
     steps.push(match rng.below(25) {
       0 => :set_budget(rng.below(65))
       1..=5 => :again(any_byte(edit rng), rng.below(7))
-      6..=10 => :peek(any_byte(edit rng), rest)
-      else => :look_up(any_byte(edit rng), rest)
+      6..=10 => :look_up(:peek, any_byte(edit rng), rest)
+      else => :look_up(lookups[rng.below(lookups.size)], any_byte(edit rng), rest)
     })
   }
 
@@ -386,5 +408,10 @@ fn long_run_with_budget(seed: Int) -> List<BudgetStep> {
 }
 
 test "a map with a budget agrees with the list through a long run" {
-  run_with_budget(long_run_with_budget(each(0..5)), each(2, 3, 5), budget: 40, unit: 1)
+  run_with_budget(long_run_with_budget(each(0..5), [:get]), each(2, 3, 5), budget: 40, unit: 1)
+}
+
+test "it agrees with the list through a long run that pins and unpins" {
+  steps = long_run_with_budget(each(0..5), [:get, :pin, :pin, :unpin])
+  run_with_budget(steps, each(2, 3, 5), budget: 40, unit: 1)
 }
