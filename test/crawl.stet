@@ -35,10 +35,41 @@ fn serve_a_large_page() {
   }
 }
 
-// This takes a second or two. The first 200,000 pages already need over 40 MB.
+// Half of the room is pinned, and used less recently than anything else. Stepping over those
+// entries for each eviction would take many minutes.
+fn crawl_past_pins() {
+  var pages = Pages.new(budget: 200_000), evicted = 0
+  for n in 0..100_000 {
+    pages.insert(url("/kept/{n}"), "kept {n}")
+    if not pages.pin(_ => "/kept/{n}") { panic("a page wasn't there to be pinned") }
+  }
+
+  for n in 0..2_000_000 {
+    for gone in pages.insert(url("/{n}"), "page {n}").evicted {
+      if gone.reads != url("/{evicted}") or gone.result.value != "page {evicted}" {
+        panic("a page was evicted out of turn")
+      }
+
+      evicted += 1
+    }
+  }
+
+  if evicted != 1_900_000 { panic("the wrong number were evicted") }
+  if pages.pinned_count() != 100_000 { panic("the wrong number are pinned") }
+  for n in 0..100_000 {
+    if pages.get(_ => "/kept/{n}")?.value != "kept {n}" { panic("a pinned page was evicted") }
+  }
+}
+
+// This takes a few seconds. The first 200,000 pages already need over 40 MB.
 fn main() {
   tasks.isolated(limits: tasks.Limits { cpu: :total(30s), memory: 48 << 20 }, () => {
     crawl()
     serve_a_large_page()
+  })
+
+  // This one holds twice as many pages.
+  tasks.isolated(limits: tasks.Limits { cpu: :total(30s), memory: 96 << 20 }, () => {
+    crawl_past_pins()
   })
 }

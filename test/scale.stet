@@ -132,12 +132,31 @@ fn budgeted() {
   })
 }
 
+// Each pin or unpin moves an entry from the middle of its part of the order to the other part.
+fn pinned() {
+  var map = BudgetedMap<Int, Int, Int>.new(budget: count)
+  for n in 0..count { map.insert([Read { input: -1, value: n }], n) }
+
+  timed("pin half of a million entries, unpin a quarter, and evict them all", () => {
+    for n in count / 2..count { check(map.pin(_ => n), "a pin") }
+    for n in count / 4 * 3..count { check(map.unpin(_ => n), "an unpin") }
+    check(map.pinned_count() == count / 4, "the number pinned")
+
+    others = map.set_budget(count / 4).map(gone => gone.result.value)
+    in_order = List.filled_by(count, n => n)
+    check(others == in_order[..count / 2] + in_order[count / 4 * 3..], "what goes before the pins")
+    pins = map.set_budget(0).map(gone => gone.result.value)
+    check(pins == in_order[count / 2..count / 4 * 3], "the order in which pins go")
+  })
+}
+
 fn deep_with_budget() {
   reads = List.filled_by(count, n => Read { input: n, value: -n })
-  timed("store, use and evict a trace of a million reads", () => {
+  timed("store, use, pin, unpin and evict a trace of a million reads", () => {
     var map = BudgetedMap<Int, Int, Int>.new(budget: 1)
     map.insert(reads, 7)
     check(map.get(input => -input)?.value == 7, "a long use")
+    check(map.pin(input => -input) and map.unpin(input => -input), "a long pin")
     evicted = map.insert([Read { input: 0, value: 1 }], 8).evicted
     check(evicted.size == 1 and evicted[0].reads == reads, "a long eviction")
   })
@@ -153,6 +172,7 @@ fn main() {
     repetitive()
     changed_at_the_end()
     budgeted()
+    pinned()
     deep_with_budget()
   })
 }

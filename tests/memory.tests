@@ -126,6 +126,21 @@ test "lookups take no room" {
   expect hits == 500_000
 }
 
+test "pinning and unpinning take no room" {
+  pinned = tasks.isolated(limits: tasks.Limits { memory: 1 << 20 }, () => {
+    var pages = Budgeted.new(budget: 10)
+    for n in 0..10 { pages.insert([saw(user, n)], n) }
+    for n in 0..250_000 {
+      pages.pin(_ => n % 10)
+      pages.unpin(_ => (n + 3) % 10)
+    }
+
+    pages.pinned_count()
+  })
+
+  expect pinned == 7
+}
+
 // As nodes of a tree, this trace would take several times the limit.
 test "an entry that's over the budget takes no room, even for a moment" {
   reads = List.filled_by(50_000, n => saw(n, 0))
