@@ -99,6 +99,17 @@ pub fn BudgetedMap.pin<I: Key + Copy + Owned, V: Key + Copy + Owned, R: Owned, E
   edit self,
   ask: fn(I) -> V fails E,
 ) -> ignorable Bool fails E {
+  claim identical(@entries(), (old self).entries()) and @budget == old @budget
+  claim if succeeds {
+    result == any _, entry in @entries() { matches(entry.reads, ask) }
+  }
+
+  claim if succeeds and result {
+    @has_set_pinned(old self, ask, is_pinned: true)
+  } else {
+    identical(self, old self)
+  }
+
   @set_pinned(ask, is_pinned: true)
 }
 
@@ -108,6 +119,17 @@ pub fn BudgetedMap.unpin<I: Key + Copy + Owned, V: Key + Copy + Owned, R: Owned,
   edit self,
   ask: fn(I) -> V fails E,
 ) -> ignorable Bool fails E {
+  claim identical(@entries(), (old self).entries()) and @budget == old @budget
+  claim if succeeds {
+    result == any _, entry in @entries() { matches(entry.reads, ask) }
+  }
+
+  claim if succeeds and result {
+    @has_set_pinned(old self, ask, is_pinned: false)
+  } else {
+    identical(self, old self)
+  }
+
   @set_pinned(ask, is_pinned: false)
 }
 
@@ -177,13 +199,14 @@ pub fn BudgetedMap.insert<I: Key + Copy + Owned, V: Key + Copy + Owned, R: Equal
       }
   }
 
-  // A new one comes last in the order, after the entries that had to go have gone.
+  // A new one isn't pinned, and is the most recently used once those that had to go have gone.
   claim if succeeds and result.is_new {
-    @order().last() is some(added)
+    @order().get(@size() - @pinned_count() - 1) is some(added)
       and added.cost == price
+      and not added.is_pinned
       and not held.has(added.leaf)
       and identical(@entries().get(added.leaf), some(offered))
-      and @order() == (old self).order()[result.evicted.size..] + [added]
+      and @order() == with_newest((old self).order()[result.evicted.size..], added)
   }
 
   claim if succeeds { @has_evicted(old self, result.evicted) }
@@ -247,7 +270,7 @@ pub fn BudgetedMap.drop_input(edit self, input: read I) -> ignorable List<Remove
     }
   }
 
-  // The others keep their costs and their order.
+  // The others keep their costs, their pins and their order.
   claim @order() == was.filter(charge => not reads_input(held, charge, input))
 
   // Each entry that went is handed back once, and no other is.
@@ -397,7 +420,22 @@ pub spec fn is_lookup<I, V: Equal, R: Owned, E>(
   }
 }
 
-// Whether these were the least recently used entries, in order, and the last of them wouldn't fit
+// Whether the entry that matches has been used, and left pinned or not. It keeps its cost, and the
+// others keep their costs, their pins and their order.
+pub spec fn BudgetedMap.has_set_pinned<I: Key + Copy + Owned, V: Key + Copy + Owned, R: Owned, E>(
+  self,
+  before: BudgetedMap<I, V, R>,
+  ask: fn(I) -> V fails E,
+  is_pinned: Bool,
+) -> Bool {
+  any at, charge in before.order() {
+    @entries().get(charge.leaf) is some(entry)
+      and matches(entry.reads, ask)
+      and @order() == after_pinning(before.order(), at, is_pinned)
+  }
+}
+
+// Whether these were the first entries in the order of eviction, and the last of them wouldn't fit
 // back in. They're gone, and all the others are as they were.
 pub spec fn BudgetedMap.has_evicted(
   self,

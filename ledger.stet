@@ -65,6 +65,9 @@ pub spec fn pins_in(order: [Charge]) -> Int { order.count(charge => charge.is_pi
 // An order, with one more entry as the most recently used. That goes behind all the others, or just
 // ahead of the pinned ones if it isn't pinned itself.
 pub spec fn with_newest(order: [Charge], charge: Charge) -> [Charge] {
+  claim every other in order { result.has(other) }
+  claim result.sum(other => other.cost) == order.sum(other => other.cost) + charge.cost
+
   at = if charge.is_pinned { order.size } else { order.size - pins_in(order) }
   order[..at] + [charge] + order[at..]
 }
@@ -93,6 +96,11 @@ pub fn Ledger.add(edit self, leaf: NodeId, cost: Size, is_pinned: Bool) {
 
   @order = proof_only(with_newest(@order, Charge { leaf, cost, is_pinned }))
   previous = if is_pinned { @last } else { @last_unpinned }
+  prove if previous is some(id) { (old self).has(id) }
+  prove if previous is some(id) and line_in(@lines, id)?.next is some(after) {
+    (old self).has(after)
+  }
+
   next = if previous is some(id) {
     replace(edit line_of(edit @lines, id).next, leaf)
   } else {

@@ -5,8 +5,8 @@
 // that would have every user's build prove them again.
 
 import ./tracemap {
-  BudgetedMap, Entry, InputChanged, Read, Removed, Stored, TraceMap, conflicts_after, holds_still,
-  without_repeats,
+  BudgetedMap, Charge, Entry, InputChanged, Read, Removed, Stored, TraceMap, conflicts_after,
+  holds_still, without_repeats,
 }
 
 pub type Pages = TraceMap<Text, Text, Text>
@@ -310,4 +310,81 @@ pub fn drop_within_budget(edit pages: Budgeted, input: Text, a: Context, b: Cont
   }
 
   dropped
+}
+
+// Pinning finds what a lookup would, and no context gets another answer for it.
+pub fn pin(edit pages: Budgeted, context: Context, other: Context) -> Bool {
+  claim terminates
+  claim never panics
+  claim result == (peek(old pages, context) is not none)
+  claim identical(peek(pages, other), peek(old pages, other))
+  claim pages.size() == (old pages).size() and pages.total_cost() == (old pages).total_cost()
+
+  pages.pin(input => context.get(input) else "")
+}
+
+// The same goes for unpinning.
+pub fn unpin(edit pages: Budgeted, context: Context, other: Context) -> Bool {
+  claim terminates
+  claim never panics
+  claim result == (peek(old pages, context) is not none)
+  claim identical(peek(pages, other), peek(old pages, other))
+  claim pages.size() == (old pages).size() and pages.total_cost() == (old pages).total_cost()
+
+  pages.unpin(input => context.get(input) else "")
+}
+
+// For either, a question that fails is the last one, and is never taken for a miss.
+pub fn pin_by_asking(edit pages: Budgeted, known: Context, is_pinned: Bool) -> Bool {
+  claim before answer(_, _) { answer never failed }
+  claim fails == (answer failed _)
+
+  if is_pinned {
+    pages.pin(input => answer(known, input))
+  } else {
+    pages.unpin(input => answer(known, input))
+  }
+}
+
+spec fn pinned_cost(order: [Charge]) -> Int {
+  order.sum(charge => if charge.is_pinned { charge.cost } else { 0 })
+}
+
+// Whether every entry that was pinned is still there as it was, and is still pinned.
+spec fn keeps_pins(before: Budgeted, after: Budgeted) -> Bool {
+  every charge in before.order() {
+    if charge.is_pinned {
+      after.order().has(charge)
+        and identical(after.entries().get(charge.leaf), before.entries().get(charge.leaf))
+    }
+  }
+}
+
+// No pinned entry is lost while there's room for them all, however long ago it was used.
+pub fn store_beside_pins(edit pages: Budgeted, reads: [Read<Text, Text>], page: Text, cost: Size) {
+  claim if pinned_cost((old pages).order()) + max(cost, 1) <= pages.budget {
+    keeps_pins(old pages, pages)
+  }
+
+  evicted = pages.insert(reads, page, cost).evicted
+  proof pins_fill_the_rest((old pages).order(), evicted.size)
+}
+
+pub fn change_budget_beside_pins(edit pages: Budgeted, budget: Size) {
+  claim if pinned_cost((old pages).order()) <= budget { keeps_pins(old pages, pages) }
+
+  evicted = pages.set_budget(budget)
+  proof pins_fill_the_rest((old pages).order(), evicted.size)
+}
+
+// If the last entry to be evicted was pinned, so are all those that stayed.
+proof fn pins_fill_the_rest(order: [Charge], evicted: Int) {
+  require 0 <= evicted <= order.size
+  require every j in 0..order.size {
+    every i in 0..j { order[j].is_pinned or not order[i].is_pinned }
+  }
+
+  claim if evicted > 0 and order[evicted - 1].is_pinned {
+    order[evicted - 1].cost + order[evicted..].sum(charge => charge.cost) <= pinned_cost(order)
+  }
 }
