@@ -155,6 +155,47 @@ map is. Storing an entry again also compares the two results. Memory goes by the
 has held at once. Only the costs that you give are counted, so for a budget in bytes, add a few
 hundred for each read, and the size of any long value, such as a URL that a visitor chose.
 
+## Pinning an entry
+A page that's seldom asked for is the first to be evicted. If it has to be there, *pin* it, and
+eviction passes over it.
+
+```stet
+import me/tracemap { BudgetedMap, Read }
+
+fn main() {
+  var pages = BudgetedMap<Text, Text, Text>.new(budget: 100)
+  pages.insert([Read { input: "url", value: "/outage" }], "Back soon")
+  pages.pin(_ => "/outage")
+
+  // A crawl pushes out everything else.
+  for n in 0..1000 { pages.insert([Read { input: "url", value: "/search/{n}" }], "No results") }
+
+  // This prints: Back soon, and 1 of 100 is pinned
+  page = pages.get(_ => "/outage")?.value else "a miss"
+  Console.print("{page}, and {pages.pinned_count()} of {pages.size()} is pinned")
+
+  // Now it can be evicted like any other.
+  pages.unpin(_ => "/outage")
+}
+```
+
+| Call | What it does |
+|-|-|
+| `pin(ask)` | Asks as `get` does, and pins and uses the entry that it finds. Returns whether it found one. A miss, or an `ask` that fails, changes nothing. |
+| `unpin(ask)` | Does the same, but leaves the entry unpinned. Pins don't add up, so one unpin undoes any number of them. |
+| `pinned_count()` | The number of entries that are pinned. |
+
+A new entry isn't pinned. A pinned one stays so when it's looked up or stored again. It's found,
+conflicts and is dropped like any other, and counts in the size and the total.
+
+**The budget outranks a pin.** If you lower the budget below what the pinned entries cost, or store
+an entry that fits the budget but not beside them, then pinned entries are evicted too, until the
+total fits. They go after all the others, least recently used first, and are handed back as usual.
+So keep the budget at least as large as your pinned entries and your costliest other entry together.
+
+On average, pinning or unpinning takes as long as a lookup, and an eviction is no slower for the
+entries that are pinned.
+
 ## What's proved
 Of a `TraceMap`:
 - A lookup returns a result only if every input in its trace matches, and never misses an entry
@@ -178,9 +219,15 @@ Of a `TraceMap`:
 Of a `BudgetedMap`:
 - The total is the sum of the entries' costs, each of which is at least 1, and is never over the
   budget when a call returns.
-- A store or a change of budget evicts the least recently used entries, and stops as soon as the
-  total fits. It hands back just those, in that order, each with its trace, result and cost, and
-  leaves the others as they were.
+- A store or a change of budget evicts the unpinned entries before any pinned one, each kind least
+  recently used first, and stops as soon as the total fits. It hands back just those, in that order,
+  each with its trace, result and cost, and leaves the others as they were.
+- No pinned entry is evicted if the pinned entries, with any that's being stored, fit the budget.
+- Pinning or unpinning finds an entry just when a lookup would, and fails just when `ask` does. It
+  leaves that entry pinned or unpinned, and the most recently used, and changes nothing else: it
+  evicts nothing, and no entry's trace, result or cost changes. A miss or a failure changes nothing.
+- A new entry isn't pinned, and no other call changes the pin of an entry that stays. `pinned_count`
+  is the number that are pinned.
 - A drop removes every entry that read the input and no other, and hands back each of them once. The
   others keep their costs and their order.
 - A store, a store of what's already there and a hit each make their entry the most recently used.
@@ -203,8 +250,8 @@ seconds for each kind of map.
 ## What's only tested
 - An `ask` that changes something, or answers differently when it's asked again. Its questions and
   results are compared with a plain list's, where a question has up to five answers.
-- Which questions a `BudgetedMap` asks. It asks them by the same code as a `TraceMap`, and they're
-  compared with a plain list's.
+- Which questions a `BudgetedMap` asks, for a lookup, a peek, a pin or an unpin. It asks them by the
+  same code as a `TraceMap`, and they're compared with a plain list's.
 - Maps of other types, a result that's a NaN, and the messages of refusals.
 - That a renderer which depends only on what it reads is never refused, and that a hit is what it
   would render now, if each input is dropped when the data behind it changes.
@@ -212,8 +259,8 @@ seconds for each kind of map.
   one whose traces are mostly repeats. So does a map with a budget, whatever passes through it.
 - Size: a million entries, a question with a million answers, and traces of a million reads, with
   and without repeats or a change. With a budget, also two million URLs through room for 100,000,
-  and a million hits on a page of 10 MB. Their limits on time are loose, so they catch quadratic
-  work, but not a slowdown of a few times.
+  the same past 100,000 pinned entries, half a million pins, and a million hits on a page of 10 MB.
+  Their limits on time are loose, so they catch quadratic work, but not a slowdown of a few times.
 
 ## What's checked at run time
 Guards on indexes and counts, and a few checks of the map's links, stay in the built code. Only a
