@@ -217,41 +217,45 @@ Of a `TraceMap`:
   `ask` does.
 
 Of a `BudgetedMap`:
+- A lookup or a peek returns a result only if its whole trace matches, and never misses an entry
+  that matches. Pinning or unpinning finds an entry just when a lookup would.
+- A trace is refused as an `InputChanged` or a `Conflict` just as above, before anything is evicted.
+  Any other trace is refused just when it's new and costs more than the budget, and the refusal
+  holds the cost and the budget.
+- After a store that isn't refused, every context that agrees with its reads finds your result. Any
+  result that a context found before is still found, or was handed back.
 - The total is the sum of the entries' costs, each of which is at least 1, and is never over the
   budget when a call returns.
 - A store or a change of budget evicts the unpinned entries before any pinned one, each kind least
   recently used first, and stops as soon as the total fits. It hands back just those, in that order,
   each with its trace, result and cost, and leaves the others as they were.
-- No pinned entry is evicted if the pinned entries, with any that's being stored, fit the budget.
-- Pinning or unpinning finds an entry just when a lookup would, and fails just when `ask` does. It
-  leaves that entry pinned or unpinned, and the most recently used, and changes nothing else: it
-  evicts nothing, and no entry's trace, result or cost changes. A miss or a failure changes nothing.
-- A new entry isn't pinned, and no other call changes the pin of an entry that stays. `pinned_count`
-  is the number that are pinned.
-- A drop removes every entry that read the input and no other, and hands back each of them once. The
-  others keep their costs and their order.
-- A store, a store of what's already there and a hit each make their entry the most recently used.
-  The last two change nothing else, and a miss, a failed lookup or a refusal changes nothing at all.
-- A lookup or a peek returns a result only if its whole trace matches, and never misses an entry
-  that matches. A lookup fails just when `ask` does.
-- A trace is refused for two values or a conflict just as above, going by all that the map held. Any
-  other is refused just when it's new and costs more than the budget, and the refusal holds both.
-- After a store that isn't refused, every context that agrees with its reads finds your result. Any
-  result that a context found before is still found, or was handed back.
-- In a map of fewer than 2^56 entries, none of these calls panics or runs forever, unless your `ask`
-  does.
+- A store evicts no pinned entry if the new entry and all the pinned ones fit the budget together. A
+  change of budget evicts none if the pinned ones fit the new budget.
+- A store or a hit makes its entry the most recently used. A hit changes nothing else, and neither
+  does storing an entry that's already there.
+- Pinning or unpinning leaves its entry pinned or unpinned, and the most recently used. It changes
+  nothing else: it evicts nothing, and no entry's trace, result or cost changes.
+- A new entry isn't pinned, and only `pin` and `unpin` change whether an entry is. `pinned_count` is
+  the number that are pinned.
+- A drop removes every entry that read the input, even a pinned one, and no other. It hands back
+  each of them once. The others keep their costs and their order.
+- A miss, a refusal or a call that fails changes nothing. A lookup, a pin or an unpin fails only if
+  `ask` does, and never takes that failure for a miss.
+- In a map of fewer than 2^56 entries, none of these calls panics or runs forever, as long as `ask`
+  answers every question.
 
-The proofs stop at the types and the `ask` that they're checked for. That's a map of Text, and an
-`ask` that changes nothing and, for a given input, always gives the same answer or always fails.
-They say nothing of time or memory, or of whether your trace has all the reads that you really made.
-Your release build proves some of the package's rules again for your own types, which takes a few
-seconds for each kind of map.
+The proofs cover maps whose inputs, values and results are Text, and an `ask` that just looks its
+answer up: it changes nothing, uses no ports, and for a given input always gives the same answer or
+always fails. They say nothing of time or memory, or of whether your trace has all the reads that
+you really made. Your release build proves some of the package's rules again for your own types,
+which takes a few seconds for each kind of map.
 
 ## What's only tested
 - An `ask` that changes something, or answers differently when it's asked again. Its questions and
   results are compared with a plain list's, where a question has up to five answers.
 - Which questions a `BudgetedMap` asks, for a lookup, a peek, a pin or an unpin. It asks them by the
   same code as a `TraceMap`, and they're compared with a plain list's.
+- That a `BudgetedMap` doesn't panic or hang when `ask` fails, and that a peek then fails too.
 - Maps of other types, a result that's a NaN, and the messages of refusals.
 - That a renderer which depends only on what it reads is never refused, and that a hit is what it
   would render now, if each input is dropped when the data behind it changes.
@@ -264,4 +268,4 @@ seconds for each kind of map.
 
 ## What's checked at run time
 Guards on indexes and counts, and a few checks of the map's links, stay in the built code. Only a
-bug could make one panic, and for a map of Text it's proved that none does.
+bug could make one panic, and within the limits above it's proved that none does.
