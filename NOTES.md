@@ -1,15 +1,7 @@
 # Notes
 
 ## Open questions
-**What should happen when the pinned entries alone leave no room?** That's when a budget is lowered
-below their costs, or a new entry fits the budget but not beside them. With a budget of 10 and a
-pinned entry that costs 3, a budget of 2 does it, and so does a store at cost 8.
-
-The ticket for pins says that a pinned entry isn't evicted. But the total can't go over the budget
-(rule 7), such a store can't be refused (rule 4), and it can't evict its own entry (rule 5). The
-ticket names none of those rules, so they're kept: **in just that case, pinned entries are evicted
-too,** after all the others, and are handed back as usual (rule 9). To make a pin absolute, rule 4
-would need another refusal, and a change of budget would have to be able to fail.
+None.
 
 ## Rules that must always hold
 1. I get a result only if every input in its trace has the value that it had when I stored it.
@@ -61,8 +53,9 @@ would need another refusal, and a change of budget would have to be able to fail
   the budget fits.
 - Pinning and unpinning ask for inputs just as a lookup does, and say whether they found an entry.
   If they miss, or I fail to answer, nothing changes.
-- A new entry isn't pinned, even if one with its trace was before. Pins don't add up, so one unpin
-  undoes any number of them. An entry stays pinned when it's looked up or stored again.
+- A new entry isn't pinned, even if one with its trace was before, so after a drop I have to pin a
+  pinned entry's successor myself. Pins don't add up, so one unpin undoes any number of them. An
+  entry stays pinned when it's looked up or stored again.
 - A pinned entry is found, conflicts and is dropped like any other, and counts in the size and the
   total.
 - A trace is judged before anything is evicted, in this order: two values for one input, a conflict,

@@ -186,7 +186,8 @@ fn main() {
 | `pinned_count()` | The number of entries that are pinned. |
 
 A new entry isn't pinned. A pinned one stays so when it's looked up or stored again. It's found,
-conflicts and is dropped like any other, and counts in the size and the total.
+conflicts and is dropped like any other, and counts in the size and the total. Its pin goes with it,
+so after a drop, pin its successor yourself.
 
 **The budget outranks a pin.** If you lower the budget below what the pinned entries cost, or store
 an entry that fits the budget but not beside them, then pinned entries are evicted too, until the

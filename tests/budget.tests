@@ -254,8 +254,8 @@ test "a drop removes a pinned entry, and its pin doesn't pass to a new one" {
   expect pages.pinned_count() == 0 and pages.set_budget(1) == [removed("url=a", "A", 1)]
 }
 
-// The next two are the open question in NOTES.md. A was pinned first, but B is the less recently
-// used of the two.
+// In the next two, the budget outranks a pin. A was pinned first, but B is the less recently used
+// of the two.
 fn with_a_and_b_pinned() -> Pages {
   var pages = abc()
   expect pages.pin(_ => "a") and pages.pin(_ => "b")
