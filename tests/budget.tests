@@ -113,6 +113,17 @@ test "a hit can still be read after its entry is evicted" {
   expect hit?.value == "A"
 }
 
+test "an entry that was handed back outlasts the questions that it shared" {
+  var pages = Pages.new(budget: 2)
+  pages.insert(reads("language=en region=US"), "Howdy")
+  pages.insert(reads("language=en region=GB"), "Hello")
+  kept = copy pages.set_budget(1)[0]
+  pages.drop_input("language")
+  pages.insert(reads("theme=dark"), "Night")
+  expect kept.result.value == "Howdy" and kept.cost == 1
+  expect kept.reads == reads("language=en region=US")
+}
+
 data Unavailable {}
 
 test "a lookup that fails uses nothing" {

@@ -1,0 +1,116 @@
+// Holds built code to limits on its peak resident memory. A process has just one peak, so this runs
+// itself again for each workload.
+
+import exec
+import tracemap { BudgetedMap, Read, Removed }
+import unix { Process }
+
+type Pages = BudgetedMap<Text, Text, Text>
+type Reads = List<Read<Text, Text>>
+type Gone = Removed<Text, Text, Text>
+
+const megabyte = 1 << 20
+
+fn saw(take input: Text, take value: Text) -> Read<Text, Text> { Read { input, value } }
+
+fn check(is_right: Bool, what: Str) {
+  if not is_right { panic("wrong: {what}") }
+}
+
+fn peak() -> Int {
+  :ok(_, _, bytes) = Process.resource_usage() else panic("the system reports a peak")
+  bytes
+}
+
+// The calls that can remove many entries at once.
+type Removal = drop | halve_budget | zero_budget | large_store
+
+// Every trace in the map has to begin by reading the template.
+fn remove_many(edit pages: Pages, removal: Removal, large: Reads) -> List<Gone> {
+  match removal {
+    :drop => pages.drop_input("template")
+    :halve_budget => pages.set_budget(pages.budget / 2)
+    :zero_budget => pages.set_budget(0)
+    :large_store => pages.insert(large, "large", cost: pages.budget).evicted
+  }
+}
+
+fn at_url(start: Reads, name: Str) -> Reads { start + [saw("url", "/{name}")] }
+
+fn pages_after(start: Reads) -> Pages {
+  var pages = Pages.new(budget: 100_000)
+  for n in 0..100_000 { pages.insert(at_url(start, "{n}"), "page {n}") }
+  pages
+}
+
+fn long_template() -> Reads { [saw("template", "t".repeat(20_000))] }
+
+fn ignore_what_goes(removal: Removal) -> Int {
+  var pages = pages_after(long_template())
+  _ = remove_many(edit pages, removal, at_url(long_template(), "large"))
+  left = match removal {
+    :drop | :zero_budget => 0
+    :halve_budget => 50_000
+    :large_store => 1
+  }
+
+  check(pages.size() == left, "the number left")
+  85 * megabyte
+}
+
+fn read_what_goes() -> Int {
+  start = long_template()
+  var pages = pages_after(start)
+  evicted = pages.set_budget(50_000)
+  check(evicted.size == 50_000, "the number evicted")
+  for n, gone in evicted {
+    check(gone.result.value == "page {n}" and gone.cost == 1, "an evicted page")
+    check(gone.reads == at_url(start, "{n}"), "an evicted trace")
+  }
+
+  85 * megabyte
+}
+
+fn drop_after_settings() -> Int {
+  start: Reads = [saw("template", "short")] + List.filled_by(40, n => saw("setting{n}", "on"))
+  var pages = pages_after(start)
+  dropped = pages.drop_input("template")
+  check(dropped.size == 100_000 and dropped.all(gone => gone.reads.size == 42), "what's dropped")
+  85 * megabyte
+}
+
+type Workload = ignore_what_goes(Removal) | read_what_goes | drop_after_settings
+
+fn workloads() -> List<Workload> {
+  var all: List<Workload> = [:read_what_goes, :drop_after_settings]
+  for removal in Removal.all { all.push(:ignore_what_goes(removal)) }
+  all
+}
+
+// Runs a workload, and returns the most memory that it may have taken.
+fn run(workload: Workload) -> Int {
+  match workload {
+    :ignore_what_goes(removal) => ignore_what_goes(removal)
+    :read_what_goes => read_what_goes()
+    :drop_after_settings => drop_after_settings()
+  }
+}
+
+fn main() -> u8 {
+  if Env.args() is [number] {
+    limit = run(workloads()[number.to_int() else panic("the argument is a workload's number")])
+    Console.print("{peak() / megabyte} MB of {limit / megabyte}")
+    return if peak() < limit { 0 } else { 1 }
+  }
+
+  :ok(path) = Process.program_path() else panic("the system reports this program's path")
+  var code: u8 = 0
+  for number, workload in workloads() {
+    outcome = exec.run(exec.any_program(path, ["{number}"]))
+    said = (outcome.unchecked_output + outcome.error).utf8_lossy()
+    Console.print("{if outcome.code() == 0 { "ok" } else { "FAILED" }} {workload}: {said.trim()}")
+    if outcome.code() != 0 { code = 1 }
+  }
+
+  code
+}
