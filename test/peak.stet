@@ -79,11 +79,57 @@ fn drop_after_settings() -> Int {
   85 * megabyte
 }
 
-type Workload = ignore_what_goes(Removal) | read_what_goes | drop_after_settings
+// What makes a trace large.
+type Bulk = long_input | long_value | many_reads
+
+// The nth of some traces that fall into groups. Those of a group share their bulk, and are stored
+// far apart.
+fn bulky_trace(bulk: Bulk, groups: Int, n: Int) -> Reads {
+  start: Reads = [saw("template", "short"), saw("group", "{n % groups}")]
+  long = "{n % groups}" + "x".repeat(4000)
+  match bulk {
+    :long_input => start + [saw(long, "{n}")]
+    :long_value => at_url(start + [saw("theme", long)], "{n}")
+    :many_reads => at_url(start + List.filled_by(30, at => saw("setting{at}", "on")), "{n}")
+  }
+}
+
+const bulky_count = 10_000
+
+// Whatever entries share, removing them and reading their traces may take three times what the full
+// map did.
+fn remove_bulky(bulk: Bulk, groups: Int, removal: Removal) -> Int {
+  var pages = Pages.new(budget: bulky_count)
+  for n in 0..bulky_count { pages.insert(bulky_trace(bulk, groups, n), "{n}") }
+  full = peak()
+
+  removed = remove_many(edit pages, removal, bulky_trace(bulk, groups, bulky_count))
+  check(removed.size >= bulky_count / 2, "the number removed")
+  for gone in removed {
+    n = gone.result.to_int() else panic("each page is its number")
+    check(gone.reads == bulky_trace(bulk, groups, n), "a bulky trace")
+  }
+
+  3 * full
+}
+
+type Workload =
+  | ignore_what_goes(Removal)
+  | read_what_goes
+  | drop_after_settings
+  | remove_bulky(Bulk, Int, Removal)
 
 fn workloads() -> List<Workload> {
   var all: List<Workload> = [:read_what_goes, :drop_after_settings]
-  for removal in Removal.all { all.push(:ignore_what_goes(removal)) }
+  for removal in Removal.all {
+    all.push(:ignore_what_goes(removal))
+    for bulk in Bulk.all {
+      for groups in [1, 100, bulky_count / 2, bulky_count] {
+        all.push(:remove_bulky(bulk, groups, removal))
+      }
+    }
+  }
+
   all
 }
 
@@ -93,6 +139,7 @@ fn run(workload: Workload) -> Int {
     :ignore_what_goes(removal) => ignore_what_goes(removal)
     :read_what_goes => read_what_goes()
     :drop_after_settings => drop_after_settings()
+    :remove_bulky(bulk, groups, removal) => remove_bulky(bulk, groups, removal)
   }
 }
 
