@@ -25,6 +25,9 @@ None.
 9. A pinned entry is evicted only if the pinned entries, with any that's being stored, cost more
    than the budget. They then go after all the others, least recently used first.
 10. Pinning or unpinning evicts nothing, and changes no entry's trace, result or cost.
+11. A map's memory goes by the most that it has held at once, even during a call that removes many
+    entries. Such a call takes at most three times what the full map does, whether I ignore what's
+    handed back or read each trace in turn.
 
 ## Other rules
 - A trace is *shortened* by leaving out each read of an input that it has already read with the same
@@ -64,4 +67,4 @@ None.
 - What's evicted is handed back in the order it went, and what's dropped in any order, each with its
   shortened trace, its result and its cost.
 - On average, a use or an eviction takes time in proportion to that entry's trace, however many
-  entries are pinned. Memory goes by the most that the map has held at once.
+  entries are pinned.

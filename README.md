@@ -142,6 +142,20 @@ Budgets and costs go from 0 to 2^56, and a cost that's left out, or is 0, counts
 equals the budget fits. Each entry that's handed back is a `Removed`, with its `reads`, `result` and
 `cost`, and you may ignore them. To be handed all that's left, set the budget to 0.
 
+Entries that go in one call share the reads that they begin with, as they did in the map. So the
+call takes at most three times the memory of the full map, however many it removes. Their `reads` is
+a `Trace`, which has a `size`, and prints and compares with another as a list does. To read one,
+call `list()`. That makes a copy, so read them in turn, and don't keep the lists of a large drop.
+
+```stet fragment
+for gone in pages.drop_input("template") {
+  for seen in gone.reads.list() { Console.print("{seen.input} was {seen.value}") }
+}
+```
+
+You can keep a `Removed`, whatever then happens to the map. It holds on to just its own reads and
+result.
+
 A trace is judged before anything is evicted, and a refusal evicts and uses nothing. A new entry
 that has neither of the other faults fails with an `OverBudget` if its `cost` is more than the whole
 `budget`.

@@ -18,11 +18,22 @@ pub type BudgetedMap<I: Key + Copy + Owned, V: Key + Copy + Owned, R: Owned> {
   claim @ledger.order.size == @map.size and every charge in @ledger.order { charge.cost >= 1 }
   claim @ledger.total <= @budget
 
+// The reads of an entry that's handed back. Entries that went in one call share the reads that they
+// began with, and `list` makes a copy.
+pub type Trace<I: Copy + Owned, V: Copy + Owned> = trace.Trace<I, V>
+
 // An entry that was evicted or dropped. Its reads have no repeats, and its cost is at least 1.
-pub data Removed<I, V, R: Owned> { reads: List<Read<I, V>>, result: Frozen<R>, cost: Size }
+pub data Removed<I: Copy + Owned, V: Copy + Owned, R: Owned> {
+  reads: Trace<I, V>,
+  result: Frozen<R>,
+  cost: Size,
+}
 
 // Says whether a stored entry was new, and what was evicted to make room, in the order it went.
-pub data Insertion<I, V, R: Owned> { is_new: Bool, evicted: List<Removed<I, V, R>> }
+pub data Insertion<I: Copy + Owned, V: Copy + Owned, R: Owned> {
+  is_new: Bool,
+  evicted: List<Removed<I, V, R>>,
+}
 
 // Says that an entry was refused because it costs more than the whole budget.
 pub data OverBudget { cost: Size, budget: Size }
@@ -286,7 +297,7 @@ pub fn BudgetedMap.drop_input(edit self, input: read I) -> ignorable List<Remove
 
   claim result.size == was.size - @order().size
 
-  var dropped = List<Removed<I, V, R>>()
+  var dropped = List<Removed<I, V, R>>(), tracer = Tracer<I, V>.new()
   while @map.reader_of(input) is some(leaf) {
     invariant every id: NodeId { @ledger.has(id) == @map.entries.has(id) }
     invariant @ledger.order.size == @map.size and dropped.size == was.size - @map.size
@@ -317,7 +328,7 @@ pub fn BudgetedMap.drop_input(edit self, input: read I) -> ignorable List<Remove
       @ledger.place_of(leaf),
       charge => not reads_input(held, charge, input),
     )
-    dropped.push(take_out(edit @map, edit @ledger, leaf))
+    dropped.push(take_out(edit @map, edit @ledger, edit tracer, leaf))
   }
 
   prove every charge in @ledger.order { not reads_input(held, charge, input) }
@@ -346,7 +357,7 @@ fn evict<I: Key + Copy + Owned, V: Key + Copy + Owned, R: Owned>(
     }
   }
 
-  var evicted = List<Removed<I, V, R>>()
+  var evicted = List<Removed<I, V, R>>(), tracer = Tracer<I, V>.new()
   while ledger.total > limit {
     invariant evicted.size <= was.size and ledger.order == was[evicted.size..]
     invariant map.size == old map.size - evicted.size
@@ -363,7 +374,7 @@ fn evict<I: Key + Copy + Owned, V: Key + Copy + Owned, R: Owned>(
     decreases map.size
 
     leaf = ledger.first else panic("a ledger that has a total has an entry")
-    evicted.push(take_out(edit map, edit ledger, leaf))
+    evicted.push(take_out(edit map, edit ledger, edit tracer, leaf))
   }
 
   evicted
@@ -372,6 +383,7 @@ fn evict<I: Key + Copy + Owned, V: Key + Copy + Owned, R: Owned>(
 fn take_out<I: Key + Copy + Owned, V: Key + Copy + Owned, R: Owned>(
   edit map: TraceMap<I, V, Frozen<R>>,
   edit ledger: Ledger,
+  edit tracer: Tracer<I, V>,
   leaf: NodeId,
 ) -> Removed<I, V, R> {
   spec at = (old ledger).place_of(leaf)
@@ -386,7 +398,7 @@ fn take_out<I: Key + Copy + Owned, V: Key + Copy + Owned, R: Owned>(
   }
 
   gone = Removed<I, V, R> {
-    reads: map.tree.trace_to(leaf),
+    reads: tracer.trace_to(map.tree, leaf),
     result: map.tree.result_at(leaf),
     cost: ledger.remove(leaf),
   }
@@ -454,13 +466,13 @@ pub spec fn BudgetedMap.has_evicted(
 }
 
 // Whether `gone` is a charge's entry, with that cost.
-pub spec fn hands_back<I: Equal, V: Equal, R: Owned>(
+pub spec fn hands_back<I: Equal + Copy + Owned, V: Equal + Copy + Owned, R: Owned>(
   gone: Removed<I, V, R>,
   held: Held<I, V, R>,
   charge: Charge,
 ) -> Bool {
   held.get(charge.leaf) is some(entry)
-    and gone.reads == entry.reads
+    and gone.reads.list() == entry.reads
     and identical(gone.result, entry.result)
     and gone.cost == charge.cost
 }

@@ -13,7 +13,7 @@ fn crawl() {
   pages.insert(url("home"), "Home")
   for n in 0..2_000_000 {
     for gone in pages.insert(url("/{n}"), "page {n}").evicted {
-      if gone.reads != url("/{evicted}") or gone.result.value != "page {evicted}" {
+      if gone.reads.list() != url("/{evicted}") or gone.result.value != "page {evicted}" {
         panic("a page was evicted out of turn")
       }
 
@@ -46,7 +46,7 @@ fn crawl_past_pins() {
 
   for n in 0..2_000_000 {
     for gone in pages.insert(url("/{n}"), "page {n}").evicted {
-      if gone.reads != url("/{evicted}") or gone.result.value != "page {evicted}" {
+      if gone.reads.list() != url("/{evicted}") or gone.result.value != "page {evicted}" {
         panic("a page was evicted out of turn")
       }
 

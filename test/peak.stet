@@ -65,7 +65,7 @@ fn read_what_goes() -> Int {
   check(evicted.size == 50_000, "the number evicted")
   for n, gone in evicted {
     check(gone.result.value == "page {n}" and gone.cost == 1, "an evicted page")
-    check(gone.reads == at_url(start, "{n}"), "an evicted trace")
+    check(gone.reads.list() == at_url(start, "{n}"), "an evicted trace")
   }
 
   85 * megabyte
@@ -107,10 +107,22 @@ fn remove_bulky(bulk: Bulk, groups: Int, removal: Removal) -> Int {
   check(removed.size >= bulky_count / 2, "the number removed")
   for gone in removed {
     n = gone.result.to_int() else panic("each page is its number")
-    check(gone.reads == bulky_trace(bulk, groups, n), "a bulky trace")
+    check(gone.reads.list() == bulky_trace(bulk, groups, n), "a bulky trace")
   }
 
   3 * full
+}
+
+// Each drop hands back 4 MB of reads, and one entry of each is kept.
+fn keep_one_of_each_drop() -> Int {
+  var pages = Pages.new(budget: 1000), kept = List<Gone>()
+  for _ in 0..50 {
+    for n in 0..1000 { pages.insert(bulky_trace(:long_input, 1000, n), "{n}") }
+    kept.push(pages.drop_input("template")[500])
+  }
+
+  check(kept.all(gone => gone.reads.list()[2].input.size > 4000), "a trace that was kept")
+  30 * megabyte
 }
 
 type Workload =
@@ -118,9 +130,10 @@ type Workload =
   | read_what_goes
   | drop_after_settings
   | remove_bulky(Bulk, Int, Removal)
+  | keep_one_of_each_drop
 
 fn workloads() -> List<Workload> {
-  var all: List<Workload> = [:read_what_goes, :drop_after_settings]
+  var all: List<Workload> = [:read_what_goes, :drop_after_settings, :keep_one_of_each_drop]
   for removal in Removal.all {
     all.push(:ignore_what_goes(removal))
     for bulk in Bulk.all {
@@ -140,6 +153,7 @@ fn run(workload: Workload) -> Int {
     :read_what_goes => read_what_goes()
     :drop_after_settings => drop_after_settings()
     :remove_bulky(bulk, groups, removal) => remove_bulky(bulk, groups, removal)
+    :keep_one_of_each_drop => keep_one_of_each_drop()
   }
 }
 

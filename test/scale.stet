@@ -157,8 +157,10 @@ fn deep_with_budget() {
     map.insert(reads, 7)
     check(map.get(input => -input)?.value == 7, "a long use")
     check(map.pin(input => -input) and map.unpin(input => -input), "a long pin")
+    var twin = copy map
     evicted = map.insert([Read { input: 0, value: 1 }], 8).evicted
-    check(evicted.size == 1 and evicted[0].reads == reads, "a long eviction")
+    check(evicted.size == 1 and evicted[0].reads.list() == reads, "a long eviction")
+    check(evicted == twin.set_budget(0), "a comparison of long traces")
   })
 }
 

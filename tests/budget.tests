@@ -10,8 +10,15 @@ fn reads(line: Str) -> List<Read<Text, Text>> {
   })
 }
 
-fn removed(line: Str, take result: Text, cost: Size) -> Removed<Text, Text, Text> {
-  Removed { reads: reads(line), result: Frozen.of(result), cost }
+// An entry that was handed back, with its reads in a list.
+data Gone { reads: List<Read<Text, Text>>, result: Text, cost: Size }
+
+fn removed(line: Str, take result: Text, cost: Size) -> Gone {
+  Gone { reads: reads(line), result, cost }
+}
+
+fn listed(entries: [Removed<Text, Text, Text>]) -> List<Gone> {
+  entries.map(gone => Gone { reads: gone.reads.list(), result: gone.result, cost: gone.cost })
 }
 
 // Looks up a context, and describes the questions and the outcome, as in "language? Bonjour". A
@@ -45,9 +52,9 @@ fn abc() -> Pages {
   pages
 }
 
-fn a() -> Removed<Text, Text, Text> { removed("url=a", "A", 3) }
-fn b() -> Removed<Text, Text, Text> { removed("url=b", "B", 3) }
-fn c() -> Removed<Text, Text, Text> { removed("url=c", "C", 4) }
+fn a() -> Gone { removed("url=a", "A", 3) }
+fn b() -> Gone { removed("url=b", "B", 3) }
+fn c() -> Gone { removed("url=c", "C", 4) }
 
 test "a hit is a use, and a peek or a miss isn't" {
   var pages = abc()
@@ -56,7 +63,7 @@ test "a hit is a use, and a peek or a miss isn't" {
   expect dialog(edit pages, "url=z") == "url? miss"
 
   stored = pages.insert(reads("url=d"), "D", cost: 5)
-  expect stored.is_new and stored.evicted == [b(), c()]
+  expect stored.is_new and listed(stored.evicted) == [b(), c()]
   expect pages.total_cost() == 8 and pages.size() == 2
   expect dialog(edit pages, "url=a") == "url? A" and dialog(edit pages, "url=d") == "url? D"
 }
@@ -66,7 +73,7 @@ test "storing an entry again is a use, and keeps its first cost" {
   again = pages.insert(reads("url=a url=a"), "A", cost: each(99, 0, 4))
   expect not again.is_new and again.evicted.is_empty() and pages.total_cost() == 10
 
-  expect pages.insert(reads("url=e"), "E", cost: 0).evicted == [b()]
+  expect listed(pages.insert(reads("url=e"), "E", cost: 0).evicted) == [b()]
   expect pages.total_cost() == 8 and pages.size() == 3
 }
 
@@ -82,7 +89,7 @@ test "refusals come in order, and evict nothing and use nothing" {
   }
 
   stored = pages.insert(reads("url=d"), "D", cost: 10)
-  expect stored.is_new and stored.evicted == [a(), b(), c()] and pages.total_cost() == 10
+  expect stored.is_new and listed(stored.evicted) == [a(), b(), c()] and pages.total_cost() == 10
 }
 
 test "the message for an entry that's over the budget gives both numbers" {
@@ -109,7 +116,7 @@ test "a conflict holds both results, as a map with no budget gives them" {
 test "a hit can still be read after its entry is evicted" {
   var pages = abc()
   hit = pages.get(_ => "a")
-  expect pages.insert(reads("url=d"), "D", cost: 10).evicted == [b(), c(), a()]
+  expect listed(pages.insert(reads("url=d"), "D", cost: 10).evicted) == [b(), c(), a()]
   expect hit?.value == "A"
 }
 
@@ -121,7 +128,20 @@ test "an entry that was handed back outlasts the questions that it shared" {
   pages.drop_input("language")
   pages.insert(reads("theme=dark"), "Night")
   expect kept.result.value == "Howdy" and kept.cost == 1
-  expect kept.reads == reads("language=en region=US")
+  expect kept.reads.list() == reads("language=en region=US")
+}
+
+test "traces that are handed back print and compare as lists do, whatever they share" {
+  var pages = Pages.new(budget: 3)
+  pages.insert(reads("language=en region=US"), "Howdy")
+  pages.insert(reads("language=en region=GB"), "Hello")
+  pages.insert(reads("language=fr"), "Bonjour")
+  var twin = copy pages
+  together = pages.set_budget(0)
+  expect together == twin.set_budget(2) + twin.set_budget(1) + twin.set_budget(0)
+  expect together[0].reads != together[1].reads
+  expect together.map(gone => gone.reads.size) == [2, 2, 1]
+  expect "{together[1].reads}" == "{reads("language=en region=GB")}"
 }
 
 data Unavailable {}
@@ -136,18 +156,18 @@ test "a lookup that fails uses nothing" {
     fail Unavailable {}
   }) fails Unavailable {}
 
-  expect pages.insert(reads("language=de"), "Hallo").evicted
+  expect listed(pages.insert(reads("language=de"), "Hallo").evicted)
     == [removed("language=en region=US", "Howdy", 1)]
 }
 
 test "an evicted entry takes with it just the questions that only it needed" {
   var pages = Pages.new(budget: 1)
   pages.insert(reads("language=en region=US language=en"), "Howdy")
-  expect pages.insert(reads("language=en region=GB"), "Hello").evicted
+  expect listed(pages.insert(reads("language=en region=GB"), "Hello").evicted)
     == [removed("language=en region=US", "Howdy", 1)]
   expect dialog(edit pages, "language=en region=GB") == "language? region? Hello"
 
-  expect pages.insert(reads("language=fr"), "Bonjour").evicted
+  expect listed(pages.insert(reads("language=fr"), "Bonjour").evicted)
     == [removed("language=en region=GB", "Hello", 1)]
   expect dialog(edit pages, "language=en region=GB") == "language? miss"
   expect pages.insert(reads("language=en"), "Hi").is_new
@@ -156,23 +176,23 @@ test "an evicted entry takes with it just the questions that only it needed" {
 test "the largest costs don't overflow the total" {
   var pages = Pages.new(budget: 1 << 56)
   pages.insert(reads("url=a"), "A", cost: 1 << 56)
-  expect pages.insert(reads("url=b"), "B", cost: 1 << 56).evicted
+  expect listed(pages.insert(reads("url=b"), "B", cost: 1 << 56).evicted)
     == [removed("url=a", "A", 1 << 56)]
   expect pages.total_cost() == 1 << 56
 }
 
 test "a lower budget evicts at once, and one of 0 holds nothing" {
   var pages = abc()
-  expect pages.set_budget(7) == [a()]
+  expect listed(pages.set_budget(7)) == [a()]
   expect pages.set_budget(100).is_empty() and pages.budget == 100 and pages.total_cost() == 7
-  expect pages.set_budget(0) == [b(), c()]
+  expect listed(pages.set_budget(0)) == [b(), c()]
   expect dialog(edit pages, "url=b") == "miss"
   expect pages.insert(reads("url=a"), "A", cost: 0) fails OverBudget { cost: 1, budget: 0 }
   expect pages.insert([], "Z") fails OverBudget { cost: 1, budget: 0 }
 
   pages.set_budget(1)
   expect pages.insert([], "Z").is_new
-  expect pages.set_budget(0) == [removed("", "Z", 1)] and pages.size() == 0
+  expect listed(pages.set_budget(0)) == [removed("", "Z", 1)] and pages.size() == 0
 }
 
 test "a drop hands back its entries, and frees their cost" {
@@ -180,11 +200,11 @@ test "a drop hands back its entries, and frees their cost" {
   pages.insert(reads("language=fr"), "Bonjour", cost: 2)
   pages.insert(reads("language=en region=US"), "Howdy", cost: 5)
   pages.insert(reads("language=de"), "Hallo", cost: 3)
-  expect pages.drop_input("region") == [removed("language=en region=US", "Howdy", 5)]
+  expect listed(pages.drop_input("region")) == [removed("language=en region=US", "Howdy", 5)]
   expect pages.total_cost() == 5
 
   expect pages.insert(reads("language=en"), "Hello", cost: 5).evicted.is_empty()
-  expect pages.insert(reads("language=it"), "Ciao", cost: 1).evicted
+  expect listed(pages.insert(reads("language=it"), "Ciao", cost: 1).evicted)
     == [removed("language=fr", "Bonjour", 2)]
   expect pages.total_cost() == 9
 
@@ -196,7 +216,7 @@ test "a store passes over a pinned entry" {
   var pages = abc()
   expect pages.pin(_ => "a")
   expect dialog(edit pages, "url=b") == "url? B" and dialog(edit pages, "url=c") == "url? C"
-  expect pages.insert(reads("url=d"), "D", cost: 3).evicted == [b()]
+  expect listed(pages.insert(reads("url=d"), "D", cost: 3).evicted) == [b()]
   expect pages.total_cost() == 10 and pages.pinned_count() == 1
   expect dialog(edit pages, "url=a") == "url? A"
 }
@@ -205,7 +225,7 @@ test "the entries that aren't pinned go least recently used first" {
   var pages = abc()
   pages.pin(_ => "b")
   expect dialog(edit pages, "url=c") == "url? C" and dialog(edit pages, "url=a") == "url? A"
-  expect pages.insert(reads("url=d"), "D", cost: 7).evicted == [c(), a()]
+  expect listed(pages.insert(reads("url=d"), "D", cost: 7).evicted) == [c(), a()]
   expect pages.total_cost() == 10 and pages.size() == 2
 }
 
@@ -214,7 +234,7 @@ test "one unpin undoes two pins, and is a use" {
   expect pages.pin(_ => "a") and pages.pin(_ => "a") and pages.pinned_count() == 1
   expect dialog(edit pages, "url=b") == "url? B"
   expect pages.unpin(_ => "a") and pages.pinned_count() == 0
-  expect pages.insert(reads("url=d"), "D", cost: 10).evicted == [c(), b(), a()]
+  expect listed(pages.insert(reads("url=d"), "D", cost: 10).evicted) == [c(), b(), a()]
 }
 
 fn no_answer(_input: Str) -> Text { fail Unavailable {} }
@@ -227,7 +247,8 @@ test "a pin that misses or fails changes nothing, and unpinning uses an entry th
   expect pages.pinned_count() == 0
 
   expect pages.unpin(_ => "a")
-  expect pages.insert(reads("url=d"), "D", cost: 1).evicted == [b()] and pages.total_cost() == 8
+  expect listed(pages.insert(reads("url=d"), "D", cost: 1).evicted) == [b()]
+    and pages.total_cost() == 8
 }
 
 test "a pinned entry conflicts like any other, and a lower budget passes over it" {
@@ -236,7 +257,7 @@ test "a pinned entry conflicts like any other, and a lower budget passes over it
   expect not pages.insert(reads("url=a"), "A", cost: 9).is_new
   expect pages.insert(reads("url=a"), "X") fails Conflict { agreed: 1, .. }
   expect dialog(edit pages, "url=b") == "url? B" and dialog(edit pages, "url=c") == "url? C"
-  expect pages.set_budget(3) == [b(), c()]
+  expect listed(pages.set_budget(3)) == [b(), c()]
   expect pages.total_cost() == 3 and pages.pinned_count() == 1
 }
 
@@ -247,9 +268,9 @@ test "pinning asks as a lookup does, and the entry outlasts those that share its
   expect said == "language? region? "
 
   expect pages.insert(reads("language=fr"), "Bonjour").evicted.is_empty()
-  expect pages.insert(reads("language=en region=GB"), "Hello").evicted
+  expect listed(pages.insert(reads("language=en region=GB"), "Hello").evicted)
     == [removed("language=fr", "Bonjour", 1)]
-  expect pages.insert(reads("language=de"), "Hallo").evicted
+  expect listed(pages.insert(reads("language=de"), "Hallo").evicted)
     == [removed("language=en region=GB", "Hello", 1)]
   expect dialog(edit pages, "language=en region=US") == "language? region? Howdy"
 }
@@ -258,11 +279,11 @@ test "a drop removes a pinned entry, and its pin doesn't pass to a new one" {
   var pages = Pages.new(budget: 2)
   pages.insert(reads("url=a"), "A")
   pages.pin(_ => "a")
-  expect pages.drop_input("url") == [removed("url=a", "A", 1)] and pages.pinned_count() == 0
+  expect listed(pages.drop_input("url")) == [removed("url=a", "A", 1)] and pages.pinned_count() == 0
 
   pages.insert(reads("url=a"), "A")
   pages.insert(reads("url=b"), "B")
-  expect pages.pinned_count() == 0 and pages.set_budget(1) == [removed("url=a", "A", 1)]
+  expect pages.pinned_count() == 0 and listed(pages.set_budget(1)) == [removed("url=a", "A", 1)]
 }
 
 // In the next two, the budget outranks a pin. A was pinned first, but B is the less recently used
@@ -275,21 +296,19 @@ fn with_a_and_b_pinned() -> Pages {
 }
 
 test "a store evicts pinned entries only if it can't fit beside them" {
-  (cost, evicted) = each<(Size, List<Removed<Text, Text, Text>>)>(
-    (4, [c()]),
-    (5, [c(), b()]),
-    (10, [c(), b(), a()]),
-  )
+  (cost, evicted) = each<(Size, List<Gone>)>((4, [c()]), (5, [c(), b()]), (10, [c(), b(), a()]))
   var pages = with_a_and_b_pinned()
   expect pages.insert(reads("url=d"), "D", cost: 11) fails OverBudget { cost: 11, budget: 10 }
-  expect pages.insert(reads("url=d"), "D", cost).evicted == evicted
+  expect listed(pages.insert(reads("url=d"), "D", cost).evicted) == evicted
   expect pages.pinned_count() == 3 - evicted.size and pages.total_cost() <= 10
   expect dialog(edit pages, "url=d") == "url? D"
 }
 
 test "a lower budget evicts pinned entries only if they cost more than it" {
   var pages = with_a_and_b_pinned()
-  expect pages.set_budget(6) == [c()] and pages.pinned_count() == 2
-  expect pages.set_budget(5) == [b()] and pages.pinned_count() == 1 and pages.total_cost() == 3
-  expect pages.set_budget(0) == [a()] and pages.pinned_count() == 0 and pages.size() == 0
+  expect listed(pages.set_budget(6)) == [c()] and pages.pinned_count() == 2
+  expect listed(pages.set_budget(5)) == [b()]
+    and pages.pinned_count() == 1
+    and pages.total_cost() == 3
+  expect listed(pages.set_budget(0)) == [a()] and pages.pinned_count() == 0 and pages.size() == 0
 }

@@ -246,7 +246,7 @@ fn Model.make_room(edit self, cost: Int) -> List<Priced> {
 
 fn as_priced(removed: [Removed<Input, u8, Bool>]) -> List<Priced> {
   removed.map(gone => Priced {
-    entry: Stored { reads: gone.reads, result: gone.result },
+    entry: Stored { reads: gone.reads.list(), result: gone.result },
     cost: gone.cost,
   })
 }
