@@ -125,15 +125,37 @@ fn keep_one_of_each_drop() -> Int {
   30 * megabyte
 }
 
+fn built(lines: Int) -> Text {
+  var page = ""
+  for _ in 0..lines { page.add("<li>a search result here</li>\n") }
+  page
+}
+
+// Pages are built a line at a time, and a preview is then cut short.
+fn store_built_pages(is_preview: Bool) -> Int {
+  var pages = Pages.new(budget: 32 * megabyte)
+  for n in 0..20_000 {
+    var page = built(if is_preview { 3000 } else { 70 })
+    if is_preview { page.truncate(2000) }
+    cost = page.size + 300
+    pages.insert([saw("url", "/search/{n}")], take page, cost)
+  }
+
+  check(pages.size() == if is_preview { 14_588 } else { 13_981 }, "the number of built pages")
+  40 * megabyte
+}
+
 type Workload =
   | ignore_what_goes(Removal)
   | read_what_goes
   | drop_after_settings
   | remove_bulky(Bulk, Int, Removal)
   | keep_one_of_each_drop
+  | store_built_pages(Bool)
 
 fn workloads() -> List<Workload> {
   var all: List<Workload> = [:read_what_goes, :drop_after_settings, :keep_one_of_each_drop]
+  for is_preview in [false, true] { all.push(:store_built_pages(is_preview)) }
   for removal in Removal.all {
     all.push(:ignore_what_goes(removal))
     for bulk in Bulk.all {
@@ -154,6 +176,7 @@ fn run(workload: Workload) -> Int {
     :drop_after_settings => drop_after_settings()
     :remove_bulky(bulk, groups, removal) => remove_bulky(bulk, groups, removal)
     :keep_one_of_each_drop => keep_one_of_each_drop()
+    :store_built_pages(is_preview) => store_built_pages(is_preview)
   }
 }
 
