@@ -2,7 +2,7 @@
 // itself again for each workload.
 
 import exec
-import tracemap { BudgetedMap, Read, Removed }
+import tracemap { BudgetedMap, Read, Removed, TraceMap }
 import unix { Process }
 
 type Pages = BudgetedMap<Text, Text, Text>
@@ -145,6 +145,72 @@ fn store_built_pages(is_preview: Bool) -> Int {
   40 * megabyte
 }
 
+// Where an entry has room to spare: in its trace, or in one part of its result.
+type Slack = input | value | text | list | item | map | set | deque | box
+
+data Parts {
+  text: Text = "",
+  list: List<Text> = [],
+  map: Map<Int, Int> = Map(),
+  set: Set<Int> = Set(),
+  deque: Deque<Int> = Deque(),
+  box: Box<Text>? = none,
+}
+
+fn cut_short(take name: Text) -> Text {
+  size = name.size
+  name.add(built(2000))
+  name.truncate(size)
+  name
+}
+
+// Returns a small entry, of which one part was once over 30 KB.
+fn slack_entry(slack: Slack, n: Int) -> (Reads, Parts) {
+  var reads: Reads = [saw("url", "/{n}")], parts = Parts {}
+  match slack {
+    :input => reads.push(saw(cut_short("setting{n}"), "on"))
+    :value => reads.push(saw("setting", cut_short("on")))
+    :text => parts.text = cut_short("page")
+    :item => parts.list.push(cut_short("line"))
+    :box => parts.box = Box.of(cut_short("page"))
+    :list => {
+      parts.list = List.filled(4000, "")
+      parts.list.truncate(1)
+    }
+    :map => {
+      for key in 0..4000 { parts.map[key] = n }
+      parts.map.retain((key, _) => key == 0)
+    }
+    :set => {
+      for key in 0..4000 { parts.set.add(key) }
+      parts.set.retain(key => key == 0)
+    }
+    :deque => {
+      for key in 0..4000 { parts.deque.push_back(key) }
+      parts.deque.retain(key => key == 0)
+    }
+  }
+
+  (reads, parts)
+}
+
+// In either kind of map, an entry takes the room of what it holds, however that was built.
+fn store_slack(slack: Slack, has_budget: Bool) -> Int {
+  var plain = TraceMap<Text, Text, Parts>.new()
+  var budgeted = BudgetedMap<Text, Text, Parts>.new(budget: 2000)
+  for n in 0..2000 {
+    (reads, parts) = slack_entry(slack, n)
+    {
+      if has_budget { budgeted.insert(reads, take parts) } else { plain.insert(reads, take parts) }
+    } catch _ {
+      panic("an entry with room to spare was refused")
+    }
+  }
+
+  check(plain.size + budgeted.size() == 2000, "the number with room to spare")
+  12 * megabyte
+}
+
 type Workload =
   | ignore_what_goes(Removal)
   | read_what_goes
@@ -152,10 +218,15 @@ type Workload =
   | remove_bulky(Bulk, Int, Removal)
   | keep_one_of_each_drop
   | store_built_pages(Bool)
+  | store_slack(Slack, Bool)
 
 fn workloads() -> List<Workload> {
   var all: List<Workload> = [:read_what_goes, :drop_after_settings, :keep_one_of_each_drop]
   for is_preview in [false, true] { all.push(:store_built_pages(is_preview)) }
+  for slack in Slack.all {
+    for has_budget in [false, true] { all.push(:store_slack(slack, has_budget)) }
+  }
+
   for removal in Removal.all {
     all.push(:ignore_what_goes(removal))
     for bulk in Bulk.all {
@@ -177,6 +248,7 @@ fn run(workload: Workload) -> Int {
     :remove_bulky(bulk, groups, removal) => remove_bulky(bulk, groups, removal)
     :keep_one_of_each_drop => keep_one_of_each_drop()
     :store_built_pages(is_preview) => store_built_pages(is_preview)
+    :store_slack(slack, has_budget) => store_slack(slack, has_budget)
   }
 }
 
