@@ -28,6 +28,8 @@ None.
 11. A map's memory goes by the most that it has held at once, even during a call that removes many
     entries. Such a call takes at most three times what the full map does, whether I ignore what's
     handed back or read each trace in turn.
+12. A stored result takes the room of what it holds, however I built it, apart from the kinds of
+    result that README.md names.
 
 ## Other rules
 - A trace is *shortened* by leaving out each read of an input that it has already read with the same

@@ -82,6 +82,14 @@ given. A conflict also copies the stored entry. On average, `drop_input` takes t
 the traces that it removes, however large the map is. A map's memory goes by the most that it has
 held at once, and not by how much it has dropped. Repeats take no room.
 
+A store copies its result, and so takes time in proportion to it. The copy has none of the spare
+room that's left by building a page a line at a time, or by cutting it short. These can still take
+more than their size, wherever they are in a result:
+- A `Frozen` is shared as it is, spare room and all, and so is one in an input or a value. Freeze a
+  copy, as in `Frozen.of(copy page)`.
+- A `Deque` keeps its empty slots when it's copied, as does any type that keeps its own in a list.
+  Call its `shrink_to_fit()` before you store it, or store a List of its items.
+
 ## Keeping it within a budget
 A `TraceMap` only grows, until you drop an input. A `BudgetedMap` has the same rules, but gives each
 entry a cost, and evicts the least recently used entries to keep the total within its budget.

@@ -223,13 +223,11 @@ pub fn BudgetedMap.insert<I: Key + Copy + Owned, V: Key + Copy + Owned, R: Equal
   claim if succeeds { @has_evicted(old self, result.evicted) }
 
   counted = max(cost, 1)
-  filing = @map.file(
-    reads,
-    Frozen.of(output),
-    may_add: counted <= @budget,
-  ) catch Conflict(conflict) {
-    fail thawed(conflict)
-  }
+  may_add = counted <= @budget
+
+  // `file` copies a result to shed its spare room, but a copy doesn't reach inside a Frozen.
+  shared = Frozen.of(if may_add { copy output } else { output })
+  filing = @map.file(reads, shared, may_add) catch Conflict(conflict) { fail thawed(conflict) }
 
   match filing {
     :already_there(leaf) => {

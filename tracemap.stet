@@ -283,7 +283,9 @@ inline fn TraceMap.file<I: Key + Copy + Owned, V: Key + Copy + Owned, R: Equal +
   }
 
   if not may_add { return :left_out }
-  leaf = @tree.graft(link, shortened[depth..], output)
+
+  // A move would keep all the room that the result was built in, and a written `copy` keeps none.
+  leaf = @tree.graft(link, shortened[depth..], copy output)
   @entries = proof_only(@entries.with_entry(leaf, offered))
   @size += 1
   :added(leaf)

@@ -1,7 +1,8 @@
-// Holds built code to limits on its peak resident memory. A process has just one peak, so this runs
-// itself again for each workload.
+// Workloads that hold built code to limits on its peak resident memory. test/peak.sh runs them.
+//
+// Use no tasks or child processes here. A program that has them rounds its blocks up by as much as
+// a quarter, whatever the map does, and these limits don't allow for that.
 
-import exec
 import tracemap { BudgetedMap, Read, Removed, TraceMap }
 import unix { Process }
 
@@ -188,6 +189,7 @@ fn slack_entry(slack: Slack, n: Int) -> (Reads, Parts) {
     :deque => {
       for key in 0..4000 { parts.deque.push_back(key) }
       parts.deque.retain(key => key == 0)
+      parts.deque.shrink_to_fit()  // Even a copy keeps a Deque's room, so README.md asks for this.
     }
   }
 
@@ -211,6 +213,18 @@ fn store_slack(slack: Slack, has_budget: Bool) -> Int {
   12 * megabyte
 }
 
+// A Frozen is kept as it is, so README.md says to freeze a copy.
+fn store_frozen_copies() -> Int {
+  var pages = BudgetedMap<Text, Text, Frozen<Text>>.new(budget: 2000)
+  for n in 0..2000 {
+    page = cut_short("page")
+    _ = pages.insert([saw("url", "/{n}")], Frozen.of(copy page)) catch _ {}
+  }
+
+  check(pages.size() == 2000, "the number of frozen pages")
+  12 * megabyte
+}
+
 type Workload =
   | ignore_what_goes(Removal)
   | read_what_goes
@@ -219,9 +233,15 @@ type Workload =
   | keep_one_of_each_drop
   | store_built_pages(Bool)
   | store_slack(Slack, Bool)
+  | store_frozen_copies
 
 fn workloads() -> List<Workload> {
-  var all: List<Workload> = [:read_what_goes, :drop_after_settings, :keep_one_of_each_drop]
+  var all: List<Workload> = [
+    :read_what_goes,
+    :drop_after_settings,
+    :keep_one_of_each_drop,
+    :store_frozen_copies,
+  ]
   for is_preview in [false, true] { all.push(:store_built_pages(is_preview)) }
   for slack in Slack.all {
     for has_budget in [false, true] { all.push(:store_slack(slack, has_budget)) }
@@ -249,24 +269,22 @@ fn run(workload: Workload) -> Int {
     :keep_one_of_each_drop => keep_one_of_each_drop()
     :store_built_pages(is_preview) => store_built_pages(is_preview)
     :store_slack(slack, has_budget) => store_slack(slack, has_budget)
+    :store_frozen_copies => store_frozen_copies()
   }
 }
 
+// Runs the workload that has this number, from 1. With no number, it prints how many there are.
 fn main() -> u8 {
-  if Env.args() is [number] {
-    limit = run(workloads()[number.to_int() else panic("the argument is a workload's number")])
-    Console.print("{peak() / megabyte} MB of {limit / megabyte}")
-    return if peak() < limit { 0 } else { 1 }
+  [argument] = Env.args() else {
+    Console.print("{workloads().size}")
+    return 0
   }
 
-  :ok(path) = Process.program_path() else panic("the system reports this program's path")
-  var code: u8 = 0
-  for number, workload in workloads() {
-    outcome = exec.run(exec.any_program(path, ["{number}"]))
-    said = (outcome.unchecked_output + outcome.error).utf8_lossy()
-    Console.print("{if outcome.code() == 0 { "ok" } else { "FAILED" }} {workload}: {said.trim()}")
-    if outcome.code() != 0 { code = 1 }
-  }
-
-  code
+  number = argument.to_int() else panic("the argument is a workload's number")
+  workload = workloads()[number - 1]
+  limit = run(workload)
+  is_within = peak() < limit
+  verdict = if is_within { "ok" } else { "FAILED" }
+  Console.print("{verdict} {workload}: {peak() / megabyte} MB of {limit / megabyte}")
+  if is_within { 0 } else { 1 }
 }
