@@ -1,0 +1,42 @@
+// Follows README.md's advice for keeping pages fresh, while renders overlap with changes to the
+// data.
+
+import tracemap { BudgetedMap, Conflict, Read }
+
+type Pages = BudgetedMap<Text, Int, Text>
+type Reading = Read<Text, Int>
+
+data Shop { pages: Pages = Pages.new(budget: 10), price: Int = 10 }
+
+// A render that's under way. It has a page once it has read the price.
+data Render { reads: List<Reading>, page: Text? = none }
+
+fn Shop.set_price(edit self, price: Int) {
+  @price = price
+  @pages.drop_input("product")
+}
+
+fn Shop.begin(self) -> Render { Render { reads: [Reading { input: "product", value: 7 }] } }
+
+fn Shop.read_price(self, edit render: Render) { render.page = "price {@price}" }
+
+fn Shop.store(edit self, render: Render) -> ignorable Bool {
+  @pages.insert(render.reads, render.page else panic("a render reads before it's stored")).is_new
+}
+
+fn Shop.served(edit self) -> Text? { @pages.get(_ => 7)?.value }
+
+test "a page that was being rendered during a drop isn't served, and doesn't block a fresh one" {
+  var shop = Shop {}
+  var slow = shop.begin()
+  shop.read_price(edit slow)
+
+  shop.set_price(12)
+  var fresh = shop.begin()
+  shop.read_price(edit fresh)
+
+  expect shop.store(slow)
+  expect shop.served() is none
+  expect shop.store(fresh)
+  expect shop.served() == "price 12"
+}
