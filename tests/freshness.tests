@@ -40,3 +40,39 @@ test "a page that was being rendered during a drop isn't served, and doesn't blo
   expect shop.store(fresh)
   expect shop.served() == "price 12"
 }
+
+// Three requests take turns with a writer. Each takes one step of its render at a time.
+type Turn = request(Requester) | write
+type Requester = first | second | third
+
+test "however renders and changes overlap, a hit is what would be rendered now" (
+  turns: List<Turn>,
+) {
+  var shop = Shop {}, renders = List<Render?>.filled(Requester.all.size, none)
+  for turn in turns {
+    match turn {
+      :write => shop.set_price(shop.price + 1)
+      :request(requester) => {
+        edit slot = renders[Int(requester)]
+        match slot.take() {
+          none => slot = shop.begin()
+          some(render) if render.page is none => {
+            var going = copy render
+            shop.read_price(edit going)
+            slot = going
+          }
+          some(render) => shop.store(render)
+        }
+      }
+    }
+
+    served = shop.served()
+    expect served is none or served == "price {shop.price}"
+
+    // Nothing that's been stored keeps a new render from being served.
+    var later = copy shop, render = shop.begin()
+    later.read_price(edit render)
+    later.store(render)
+    expect later.served() == "price {shop.price}"
+  }
+}
