@@ -40,7 +40,8 @@ fn main() {
   Console.print("{pages.drop_input("region")}")
 }
 
-// There are two kinds of refusal, and neither changes the map.
+// There are two kinds of refusal, and neither changes the map. A conflict isn't always a bug if
+// data can change during a render: see "Keeping pages fresh".
 fn store(edit pages: TraceMap<Text, Text, Text>, trace: [Read<Text, Text>], page: Text) {
   _ = pages.insert(trace, page) catch refusal {
     match refusal {
@@ -58,16 +59,18 @@ that no read is left out.
 |-|-|
 | `get(ask)` | Calls `ask` for one input at a time, and returns the result, or none for a miss. `ask` may use ports, and if it fails, so does `get`. |
 | `insert(reads, result)` | Stores an entry, less any repeated reads. Returns false if it was already there. Fails with an `InputChanged` if the trace saw two values for one input, or else with a `Conflict` if a stored entry does something else after identical answers. |
-| `drop_input(input)` | Removes every entry that read the input, whatever value it saw, and returns how many there were. |
+| `drop_input(input)` | Removes every entry that read the input, whatever value it saw, and returns how many there were. It doesn't stop a render that's under way from being stored. |
 | `size` | The number of entries. |
 
 An `InputChanged` means that a setting changed during the render, so render it again. It has the
 `input`, the value that was seen `first`, and the `later` one, from the earliest read that differed.
 To handle just this and pass a conflict on, write `catch InputChanged(change) { … }`.
 
-A `Conflict` means that the renderer has a bug. It has the `refused` entry and the `stored` one,
-each with its `reads` and `result`, and says on how many reads they `agreed`. Repeats are left out
-of those reads and that count.
+A `Conflict` means that a result depended on something that isn't in its trace. Either the renderer
+has a bug, or data changed between two renders. Then the stored entry may be the stale one, even if
+you dropped its input ([Keeping pages fresh](#keeping-pages-fresh)). A conflict has the `refused`
+entry and the `stored` one, each with its `reads` and `result`, and says on how many reads they
+`agreed`. Repeats are left out of those reads and that count.
 
 Each prints as above if the types that it holds can be printed. A message quotes any text that isn't
 a plain word, and cuts each at 1,000 bytes, so use the fields to compare long pages.
@@ -89,6 +92,52 @@ more than their size, wherever they are in a result:
   copy, as in `Frozen.of(copy page)`.
 - A `Deque` keeps its empty slots when it's copied, as does any type that keeps its own in a list.
   Call its `shrink_to_fit()` before you store it, or store a List of its items.
+
+## Keeping pages fresh
+**A drop alone doesn't keep pages fresh if data can change during a render.** It removes what's
+stored, and neither kind of map can know when a render began. Say that one request reads a price of
+10, and waits. Another sets the price to 12, drops the product, and renders. The first then stores
+"price 10", which is served from then on, and the second's "price 12" is refused as a `Conflict`.
+
+So give the data a version. **Read the version before the data, and record that as a read.** A late
+page is then filed under the old version, which no new lookup asks for.
+
+```stet
+import me/tracemap { Read, TraceMap }
+
+data Product { id: Int, version: Int, price: Int }
+
+fn render(product: Product) -> (List<Read<Text, Int>>, Text) {
+  var reads: List<Read<Text, Int>> = [Read { input: "product", value: product.id }]
+  reads.push(Read { input: "version", value: product.version })  // This comes before the price.
+  (reads, "price {product.price}")
+}
+
+fn look_up(pages: TraceMap<Text, Int, Text>, product: Product) -> Text {
+  pages.get(input => if input == "version" { product.version } else { product.id }) else "a miss"
+}
+
+fn main() {
+  var pages = TraceMap<Text, Int, Text>.new(), product = Product { id: 7, version: 1, price: 10 }
+  (late_reads, late_page) = render(product)
+
+  // The price changes before that page is stored.
+  product = Product { id: 7, version: 2, price: 12 }
+  pages.drop_input("product")
+  pages.insert(late_reads, late_page)
+  Console.print(look_up(pages, product))  // a miss
+
+  (reads, page) = render(product)
+  pages.insert(reads, page)
+  Console.print(look_up(pages, product))  // price 12
+}
+```
+
+Change the version together with the data, and never use one again. The drop now only frees room.
+
+A render that reads the old version and then the new data can still conflict with another of the old
+version. That does no harm, since neither is served. To have it refused as an `InputChanged`
+instead, record the version again after you read the data.
 
 ## Keeping it within a budget
 A `TraceMap` only grows, until you drop an input. A `BudgetedMap` has the same rules, but gives each
@@ -125,6 +174,7 @@ fn serve(edit pages: Pages, url: Text) {
   stored = pages.insert([Read { input: "url", value: url }], page, cost: page.size) catch refusal {
     match refusal {
       InputChanged(change) => Console.print("render it again: {change}")
+      // If data can change during a render, this isn't always a bug: see "Keeping pages fresh".
       Conflict(conflict) => Console.print("the renderer has a bug: {conflict}")
       OverBudget(over) => Console.print("too large to keep: {over}")
     }
@@ -143,7 +193,7 @@ fn serve(edit pages: Pages, url: Text) {
 | `peek(ask)` | Asks and answers as `get` does, but uses nothing, and works on a map that you may only read. |
 | `insert(reads, result, cost)` | Stores an entry as above, and uses it. Returns `is_new`, and the entries that were `evicted` to make room, in the order they went. One that was already there keeps its first cost, and evicts nothing. |
 | `set_budget(budget)` | Changes the budget, and returns the entries that were evicted to fit it, in the order they went. |
-| `drop_input(input)` | Removes every entry that read the input, and returns them in any order. |
+| `drop_input(input)` | Removes every entry that read the input, and returns them in any order. As above, a render that's under way can still be stored. |
 | `budget`, `total_cost()`, `size()` | The budget, the sum of the entries' costs, and their number. |
 
 Budgets and costs go from 0 to 2^56, and a cost that's left out, or is 0, counts as 1. A total that
@@ -235,7 +285,8 @@ Of a `TraceMap`:
   with all of the reads that you gave finds your result, and any other gets what it got before. A
   lookup that found a result still finds it.
 - A drop removes every entry that read the input and no other. After it, no lookup's result depends
-  on that input.
+  on that input, until you store an entry that read it. That may be from a render that began before
+  the drop, so this doesn't prove that [a page is fresh](#keeping-pages-fresh).
 - In a map of fewer than 2^56 entries, no lookup, insert or drop panics or runs forever, unless your
   `ask` does.
 
@@ -281,7 +332,10 @@ which takes a few seconds for each kind of map.
 - That a `BudgetedMap` doesn't panic or hang when `ask` fails, and that a peek then fails too.
 - Maps of other types, a result that's a NaN, and the messages of refusals.
 - That a renderer which depends only on what it reads is never refused, and that a hit is what it
-  would render now, if each input is dropped when the data behind it changes.
+  would render now, if each input is dropped when the data behind it changes, and no render is under
+  way at the time.
+- That where renders and changes do overlap, a hit is fresh and a new render is accepted, if each
+  render records the data's version [before it reads the data](#keeping-pages-fresh).
 - That a map which is filled and thinned again and again stays within a limit on memory, and so does
   one whose traces are mostly repeats. So does a map with a budget, whatever passes through it.
 - Size: a million entries, a question with a million answers, and traces of a million reads, with

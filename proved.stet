@@ -173,7 +173,7 @@ proof fn keeps_its_place(trace: [Read<Text, Text>], at: Int) {
   if at < trace.size - 1 { keeps_its_place(trace[..trace.size - 1], at) }
 }
 
-// Nothing stale is served: once an input has been dropped, no answer depends on it.
+// Once an input has been dropped, no answer depends on it until the next store.
 pub fn drop_then_look_up(edit pages: Pages, input: Text, a: Context, b: Context) {
   claim if every other: Text { other == input or a.get(other) == b.get(other) } {
     look_up(pages, a) == look_up(pages, b)
