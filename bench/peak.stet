@@ -225,6 +225,22 @@ fn store_frozen_copies() -> Int {
   12 * megabyte
 }
 
+// The cost in bytes that README.md advises.
+fn advised_cost(reads: Reads, page: Str) -> Size {
+  page.size + reads.sum(seen => 300 + seen.value.size)
+}
+
+fn store_long_urls(url_size: Int, page_size: Int) -> Int {
+  var pages = Pages.new(budget: 256 * megabyte)
+  page = "x".repeat(page_size)
+  for n in 0..200_000 {
+    reads: Reads = [saw("url", "/{n}".pad_end(url_size))]
+    pages.insert(reads, page, advised_cost(reads, page))
+  }
+
+  320 * megabyte
+}
+
 type Workload =
   | ignore_what_goes(Removal)
   | read_what_goes
@@ -234,6 +250,7 @@ type Workload =
   | store_built_pages(Bool)
   | store_slack(Slack, Bool)
   | store_frozen_copies
+  | store_long_urls(Int, Int)
 
 fn workloads() -> List<Workload> {
   var all: List<Workload> = [
@@ -241,6 +258,8 @@ fn workloads() -> List<Workload> {
     :drop_after_settings,
     :keep_one_of_each_drop,
     :store_frozen_copies,
+    :store_long_urls(8000, 100),
+    :store_long_urls(2000, 2048),
   ]
   for is_preview in [false, true] { all.push(:store_built_pages(is_preview)) }
   for slack in Slack.all {
@@ -270,6 +289,7 @@ fn run(workload: Workload) -> Int {
     :store_built_pages(is_preview) => store_built_pages(is_preview)
     :store_slack(slack, has_budget) => store_slack(slack, has_budget)
     :store_frozen_copies => store_frozen_copies()
+    :store_long_urls(url_size, page_size) => store_long_urls(url_size, page_size)
   }
 }
 
