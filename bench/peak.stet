@@ -241,6 +241,27 @@ fn store_long_urls(url_size: Int, page_size: Int) -> Int {
   320 * megabyte
 }
 
+// Traces that share nothing after their first input. `has_own_inputs` gives each its own names for
+// the rest.
+data Shape { reads: Int, has_own_inputs: Bool, input_size: Int, value_size: Int }
+
+// Whatever shape its traces have, a full map at the advised costs is within a quarter of its
+// budget.
+fn store_as_advised(shape: Shape) -> Int {
+  var pages = Pages.new(budget: 32 * megabyte), n = 0, evicted = 0
+  while evicted <= pages.size() {
+    reads = List.filled_by(shape.reads, at => {
+      input = if shape.has_own_inputs and at > 0 { "{at}/{n}" } else { "{at}" }
+      saw(input.pad_end(shape.input_size), "{n}".pad_end(shape.value_size))
+    })
+
+    evicted += pages.insert(reads, "page", advised_cost(reads, "page")).evicted.size
+    n += 1
+  }
+
+  40 * megabyte
+}
+
 type Workload =
   | ignore_what_goes(Removal)
   | read_what_goes
@@ -251,6 +272,7 @@ type Workload =
   | store_slack(Slack, Bool)
   | store_frozen_copies
   | store_long_urls(Int, Int)
+  | store_as_advised(Shape)
 
 fn workloads() -> List<Workload> {
   var all: List<Workload> = [
@@ -264,6 +286,14 @@ fn workloads() -> List<Workload> {
   for is_preview in [false, true] { all.push(:store_built_pages(is_preview)) }
   for slack in Slack.all {
     for has_budget in [false, true] { all.push(:store_slack(slack, has_budget)) }
+  }
+
+  for (reads, has_own_inputs) in [(1, false), (2, false), (2, true), (20, false), (20, true)] {
+    for input_size in [0, 300, 8000] {
+      for value_size in [0, 300, 8000] {
+        all.push(:store_as_advised(Shape { reads, has_own_inputs, input_size, value_size }))
+      }
+    }
   }
 
   for removal in Removal.all {
@@ -290,6 +320,7 @@ fn run(workload: Workload) -> Int {
     :store_slack(slack, has_budget) => store_slack(slack, has_budget)
     :store_frozen_copies => store_frozen_copies()
     :store_long_urls(url_size, page_size) => store_long_urls(url_size, page_size)
+    :store_as_advised(shape) => store_as_advised(shape)
   }
 }
 
