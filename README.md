@@ -224,8 +224,26 @@ it or give it a default, write `.value`, as in `pages.get(ask)?.value else "a mi
 
 On average, a use or an eviction takes time in proportion to that entry's trace, however large the
 map is. Storing an entry again also compares the two results. Memory goes by the most that the map
-has held at once. Only the costs that you give are counted, so for a budget in bytes, add a few
-hundred for each read, and the size of any long value, such as a URL that a visitor chose.
+has held at once.
+
+### A budget in bytes
+Only the costs that you give are counted. For a budget in bytes, give each entry the size of its
+result, plus 300 for each read, plus **twice** the size of each input's name and value, since the
+map keeps each of those twice. You can leave out the size of a short one that no visitor can
+lengthen. Add 200 more for each input whose name is made from data, such as `price of 7`.
+
+```stet fragment
+cost = page.size + reads.sum(seen => 300 + 2 * (seen.input.size + seen.value.size))
+```
+
+A full map then takes about its budget, or less if its entries share their first reads. Leave room
+beyond that for three things:
+- A call that removes many entries, as above.
+- Rounding. A program that has tasks, as a server does, rounds up each block of memory, which can
+  add a third.
+- A change in the size of your entries. The room for the most entries that the map has held isn't
+  given back, so one that was full of tiny pages and then of large ones takes a little over twice
+  its budget.
 
 ## Pinning an entry
 A page that's seldom asked for is the first to be evicted. If it has to be there, *pin* it, and
@@ -338,6 +356,9 @@ which takes a few seconds for each kind of map.
   render records the data's version [before it reads the data](#keeping-pages-fresh).
 - That a map which is filled and thinned again and again stays within a limit on memory, and so does
   one whose traces are mostly repeats. So does a map with a budget, whatever passes through it.
+- Peak memory: that a call which removes many entries takes at most three times what the full map
+  does, that a result keeps no spare room, and that a full map of like entries at the advised costs
+  is within a quarter of its budget. These are measured in a program that has no tasks.
 - Size: a million entries, a question with a million answers, and traces of a million reads, with
   and without repeats or a change. With a budget, also two million URLs through room for 100,000,
   the same past 100,000 pinned entries, half a million pins, and a million hits on a page of 10 MB.

@@ -225,9 +225,9 @@ fn store_frozen_copies() -> Int {
   12 * megabyte
 }
 
-// The cost in bytes that README.md advises.
-fn advised_cost(reads: Reads, page: Str) -> Size {
-  page.size + reads.sum(seen => 300 + seen.value.size)
+// The cost in bytes that README.md advises. `own_inputs` counts the names that are made from data.
+fn advised_cost(reads: Reads, page: Str, own_inputs: Int = 0) -> Size {
+  page.size + reads.sum(seen => 300 + 2 * (seen.input.size + seen.value.size)) + 200 * own_inputs
 }
 
 fn store_long_urls(url_size: Int, page_size: Int) -> Int {
@@ -255,7 +255,8 @@ fn store_as_advised(shape: Shape) -> Int {
       saw(input.pad_end(shape.input_size), "{n}".pad_end(shape.value_size))
     })
 
-    evicted += pages.insert(reads, "page", advised_cost(reads, "page")).evicted.size
+    cost = advised_cost(reads, "page", if shape.has_own_inputs { shape.reads - 1 } else { 0 })
+    evicted += pages.insert(reads, "page", cost).evicted.size
     n += 1
   }
 
