@@ -311,6 +311,7 @@ pub fn BudgetedMap.drop_input(edit self, input: read I) -> ignorable List<Remove
       @ledger.order.has(charge) or any gone in dropped { hands_back(gone, held, charge) }
     }
 
+    invariant tracer.fits(@map.tree)
     invariant every charge in @ledger.order { was.has(charge) }
     invariant every gone in dropped {
       any charge in was {
@@ -358,7 +359,7 @@ fn evict<I: Key + Copy + Owned, V: Key + Copy + Owned, R: Owned>(
   var evicted = List<Removed<I, V, R>>(), tracer = Tracer<I, V>.new()
   while ledger.total > limit {
     invariant evicted.size <= was.size and ledger.order == was[evicted.size..]
-    invariant map.size == old map.size - evicted.size
+    invariant map.size == old map.size - evicted.size and tracer.fits(map.tree)
     invariant every at, gone in evicted { hands_back(gone, old map.entries, was[at]) }
     invariant if evicted.last() is some(gone) { ledger.total + gone.cost > limit }
     invariant every leaf: NodeId {
@@ -386,7 +387,8 @@ fn take_out<I: Key + Copy + Owned, V: Key + Copy + Owned, R: Owned>(
 ) -> Removed<I, V, R> {
   spec at = (old ledger).place_of(leaf)
 
-  proved require map.entries.has(leaf) and ledger.has(leaf)
+  proved require map.entries.has(leaf) and ledger.has(leaf) and tracer.fits(map.tree)
+  claim tracer.fits(map.tree)
   claim hands_back(result, old map.entries, (old ledger).order[at])
   claim identical(map.entries, (old map).entries.without(leaf)) and map.size == old map.size - 1
   claim ledger.order == (old ledger).order.without(at)
@@ -470,7 +472,7 @@ pub spec fn hands_back<I: Equal + Copy + Owned, V: Equal + Copy + Owned, R: Owne
   charge: Charge,
 ) -> Bool {
   held.get(charge.leaf) is some(entry)
-    and gone.reads.list() == entry.reads
+    and gone.reads.path() == entry.reads
     and identical(gone.result, entry.result)
     and gone.cost == charge.cost
 }

@@ -312,6 +312,15 @@ pub fn drop_within_budget(edit pages: Budgeted, input: Text, a: Context, b: Cont
   dropped
 }
 
+// What's handed back can be read, and is the trace that the other claims speak of.
+pub fn reads_of(gone: Gone) -> List<Read<Text, Text>> {
+  claim terminates
+  claim never panics
+  claim result == gone.reads.path() and result.size == gone.reads.size
+
+  gone.reads.list()
+}
+
 // Pinning finds what a lookup would, and no context gets another answer for it.
 pub fn pin(edit pages: Budgeted, context: Context, other: Context) -> Bool {
   claim terminates

@@ -6,6 +6,7 @@ import ./tree { NodeId, Read, Tree }
 
 // A list of reads, which may share its start with other traces. It keeps only its own reads alive.
 pub type Trace<I: Copy + Owned, V: Copy + Owned> { form: Form<I, V>, pub readonly size: Size }
+  claim @size == path_of(@form).size
 
 type Form<I: Copy + Owned, V: Copy + Owned> =
   | whole(List<Read<I, V>>)
@@ -13,6 +14,17 @@ type Form<I: Copy + Owned, V: Copy + Owned> =
 
 // An input, and the reads that came before it.
 data Question<I: Copy + Owned, V: Copy + Owned> { earlier: Trace<I, V>, input: I }
+
+// The reads that a trace stands for.
+pub spec fn Trace.path(self) -> [Read<I, V>] { path_of(@form) }
+
+spec fn path_of<I: Copy + Owned, V: Copy + Owned>(form: Form<I, V>) -> [Read<I, V>] {
+  match form {
+    :whole(reads) => reads
+    :answered(question, value) =>
+      path_of(question.earlier.form) + [Read { input: question.input, value }]
+  }
+}
 
 fn whole<I: Copy + Owned, V: Copy + Owned>(take reads: List<Read<I, V>>) -> Trace<I, V> {
   Trace { size: reads.size, form: :whole(reads) }
@@ -22,13 +34,20 @@ fn answered<I: Copy + Owned, V: Copy + Owned>(
   take question: Frozen<Question<I, V>>,
   take answer: V,
 ) -> Trace<I, V> {
+  proved require question.earlier.size < 1 << 56
+
   Trace { size: question.earlier.size + 1, form: :answered(question, answer) }
 }
 
 // Returns a copy of the reads, in order.
 pub fn Trace.list(self) -> List<Read<I, V>> {
+  claim result == @path()
+
   var later = List<Read<I, V>>(), rest: read Trace<I, V> = self
   loop {
+    invariant rest.path() + later.reversed() == @path()
+    decreases rest.size
+
     match rest.form {
       :answered(question, value) => {
         later.push(Read { input: question.input, value })
@@ -63,18 +82,40 @@ pub type Tracer<I: Key + Copy + Owned, V: Key + Copy + Owned> {
 
 pub fn Tracer.new() -> Tracer<I, V> { Tracer { is_used: false, forks: Map() } }
 
+// Whether each fork that's still in the tree is remembered as it is there.
+pub spec fn Tracer.fits<I: Key + Copy + Owned, V: Key + Copy + Owned, R: Owned>(
+  self,
+  tree: Tree<I, V, R>,
+) -> Bool {
+  every id, question in @forks {
+    if tree.has(id) {
+      question.earlier.path() == tree.node(id).path
+        and tree.node(id).content is :question(input)
+        and input == question.input
+    }
+  }
+}
+
 // Returns the trace that leads to a leaf.
 pub fn Tracer.trace_to<I: Key + Copy + Owned, V: Key + Copy + Owned, R: Owned>(
   edit self,
   tree: Tree<I, V, R>,
   leaf: NodeId,
 ) -> Trace<I, V> {
+  proved require tree.entry(leaf) is some(entry) and entry.reads.size <= 1 << 56
+  proved require @fits(tree)
+  claim tree.entry(leaf) is some(entry) and entry.reads == result.path()
+  claim @fits(tree)
+
   // Most calls remove just one entry, and a plain copy is quicker to make.
   if not replace(edit @is_used, true) { return whole(tree.trace_to(leaf)) }
 
   // Climb to the root, or to a question that an earlier trace has.
   var trace = whole<I, V>([]), below = List<NodeId>(), top = leaf
   while tree.node(top).link is some(link) {
+    invariant tree.has(top) and trace.path().is_empty() and is_climb(tree, below + [top], leaf)
+    decreases tree.node(top).path.size
+
     if @forks.get(link.question) is some(question) {
       trace = answered(question, link.answer)
       break
@@ -85,7 +126,10 @@ pub fn Tracer.trace_to<I: Key + Copy + Owned, V: Key + Copy + Owned, R: Owned>(
   }
 
   // Copy the reads from there down.
-  for id in reverse below {
+  for at, id in reverse below {
+    invariant @fits(tree) and trace.path() == tree.node((below + [top])[at]).path
+
+    prove (below + [top])[at] == id and tree.node(id).link is not none
     link = tree.node(id).link else panic("a node that's below another has a link")
     parent = tree.node(link.question)
     :question(input) = parent.content else panic("only a question has children")
@@ -95,4 +139,18 @@ pub fn Tracer.trace_to<I: Key + Copy + Owned, V: Key + Copy + Owned, R: Owned>(
   }
 
   trace
+}
+
+// Whether these nodes start at a leaf, and each hangs from the next.
+spec fn is_climb<I: Key + Copy + Owned, V: Key + Copy + Owned, R: Owned>(
+  tree: Tree<I, V, R>,
+  ids: [NodeId],
+  leaf: NodeId,
+) -> Bool {
+  ids.first() == leaf and every at, id in ids {
+    tree.has(leaf)
+      and tree.has(id)
+      and tree.node(id).path.size == tree.node(leaf).path.size - at
+      and (at == ids.size - 1 or tree.node(id).link?.question == ids[at + 1])
+  }
 }

@@ -27,6 +27,7 @@ pub type TraceMap<I: Key + Copy + Owned, V: Key + Copy + Owned, R: Owned> {
   claim @tree.has_no_dead_ends()
   // No stored trace has an input twice.
   claim every _, entry in @entries { reads_each_once(entry.reads) }
+  claim every _, entry in @entries { entry.reads.size <= 1 << 56 }
 
 // Says that an entry was refused for a stored one. With its repeats left out, its first `agreed`
 // reads are those of the stored entry, and then the two part ways. If several stored entries
@@ -361,6 +362,7 @@ inline fn TraceMap.reader_of(self, input: read I) -> NodeId? {
 inline fn TraceMap.remove(edit self, leaf: NodeId) {
   proved require @entries.has(leaf)
   claim identical(@entries, (old @entries).without(leaf)) and @size == old @size - 1
+  claim @tree.is_part_of(old @tree)
 
   @tree.prune(leaf)
   @entries = proof_only(@entries.without(leaf))

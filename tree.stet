@@ -213,7 +213,7 @@ fn should_shrink(size: Size, edit peak: Size) -> Bool {
 // it in vain, and it would block traces that no entry conflicts with.
 pub fn Tree.prune(edit self, leaf: NodeId) {
   proved require @entry(leaf) is not none and @has_no_dead_ends()
-  claim @entry(leaf) is none and @has_no_dead_ends()
+  claim @entry(leaf) is none and @has_no_dead_ends() and @is_part_of(old self)
   claim every other: NodeId {
     other == leaf or identical(@entry(other), (old self).entry(other))
   }
@@ -224,6 +224,7 @@ pub fn Tree.prune(edit self, leaf: NodeId) {
     invariant @has(id)
       and @node(id).children.is_empty()
       and every other: NodeId { other == id or not @is_dead_end(other) }
+    invariant @is_part_of(old self)
     invariant id == leaf or (@entry(id) is none and @entry(leaf) is none)
     decreases @node(id).path.size
 
@@ -318,6 +319,17 @@ pub spec fn Tree.is_dead_end(self, id: NodeId) -> Bool {
 
 pub spec fn Tree.has_no_dead_ends(self) -> Bool {
   every id: NodeId { not @is_dead_end(id) }
+}
+
+// Whether every node was in an earlier tree, with the same path and content.
+pub spec fn Tree.is_part_of(self, earlier: Tree<I, V, R>) -> Bool {
+  every id: NodeId {
+    if node_in(@slots, id) is some(node) {
+      node_in(earlier.slots, id) is some(was)
+        and node.path == was.path
+        and identical(node.content, was.content)
+    }
+  }
 }
 
 // Whether a link starts at a question in the tree, or is the root's.
