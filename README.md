@@ -331,10 +331,12 @@ Of a `BudgetedMap`:
   the number that are pinned.
 - A drop removes every entry that read the input, even a pinned one, and no other. It hands back
   each of them once. The others keep their costs and their order.
-- A miss, a refusal or a call that fails changes nothing. A lookup, a pin or an unpin fails only if
-  `ask` does, and never takes that failure for a miss.
-- In a map of fewer than 2^56 entries, none of these calls panics or runs forever, as long as `ask`
-  answers every question.
+- A miss, a refusal or a call that fails changes nothing. A lookup, a peek, a pin or an unpin fails
+  just when `ask` does, asks nothing after that, and never takes that failure for a miss.
+- In a map of fewer than 2^56 entries, none of these calls panics or runs forever, whether `ask`
+  answers or fails.
+- Calling `list()` on a trace that was handed back gives the reads that were stored, and doesn't
+  panic or run forever.
 
 The proofs cover maps whose inputs, values and results are Text, and an `ask` that just looks its
 answer up: it changes nothing, uses no ports, and for a given input always gives the same answer or
@@ -347,8 +349,8 @@ which takes a few seconds for each kind of map.
   results are compared with a plain list's, where a question has up to five answers.
 - Which questions a `BudgetedMap` asks, for a lookup, a peek, a pin or an unpin. It asks them by the
   same code as a `TraceMap`, and they're compared with a plain list's.
-- That a `BudgetedMap` doesn't panic or hang when `ask` fails, and that a peek then fails too.
-- Maps of other types, a result that's a NaN, and the messages of refusals.
+- Maps of other types, a result that's a NaN, the messages of refusals, and printing or comparing a
+  `Trace`.
 - That a renderer which depends only on what it reads is never refused, and that a hit is what it
   would render now, if each input is dropped when the data behind it changes, and no render is under
   way at the time.

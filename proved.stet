@@ -228,12 +228,24 @@ pub fn use(edit pages: Budgeted, context: Context) -> Frozen<Text>? {
   pages.get(input => context.get(input) else "")
 }
 
-// A question that fails is the last one, and is never taken for a miss.
+// A question that fails is the last one, and never causes a panic or is taken for a miss.
 pub fn use_by_asking(edit pages: Budgeted, known: Context) -> Frozen<Text>? {
+  claim terminates
+  claim never panics
   claim before answer(_, _) { answer never failed }
   claim fails == (answer failed _)
 
   pages.get(input => answer(known, input))
+}
+
+// The same goes for a peek.
+pub fn peek_by_asking(pages: Budgeted, known: Context) -> Frozen<Text>? {
+  claim terminates
+  claim never panics
+  claim before answer(_, _) { answer never failed }
+  claim fails == (answer failed _)
+
+  pages.peek(input => answer(known, input))
 }
 
 spec fn is_for(context: Context, reads: [Read<Text, Text>]) -> Bool {
@@ -343,8 +355,11 @@ pub fn unpin(edit pages: Budgeted, context: Context, other: Context) -> Bool {
   pages.unpin(input => context.get(input) else "")
 }
 
-// For either, a question that fails is the last one, and is never taken for a miss.
+// For either, a question that fails is the last one, and never causes a panic or is taken for a
+// miss.
 pub fn pin_by_asking(edit pages: Budgeted, known: Context, is_pinned: Bool) -> Bool {
+  claim terminates
+  claim never panics
   claim before answer(_, _) { answer never failed }
   claim fails == (answer failed _)
 

@@ -251,6 +251,18 @@ test "a pin that misses or fails changes nothing, and unpinning uses an entry th
     and pages.total_cost() == 8
 }
 
+test "a failure to answer is passed on by each call that asks, and uses nothing" {
+  var pages = Pages.new(budget: 2)
+  pages.insert(reads("url=a"), "A")
+  pages.insert(reads("url=b"), "B")
+  expect pages.get(input => no_answer(input)) fails Unavailable {}
+  expect pages.peek(input => no_answer(input)) fails Unavailable {}
+  expect pages.pin(input => no_answer(input)) fails Unavailable {}
+  expect pages.unpin(input => no_answer(input)) fails Unavailable {}
+  expect pages.pinned_count() == 0
+  expect listed(pages.insert(reads("url=c"), "C").evicted) == [removed("url=a", "A", 1)]
+}
+
 test "a pinned entry conflicts like any other, and a lower budget passes over it" {
   var pages = abc()
   pages.pin(_ => "a")
