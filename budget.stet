@@ -360,8 +360,11 @@ fn evict<I: Key + Copy + Owned, V: Key + Copy + Owned, R: Owned>(
   while ledger.total > limit {
     invariant evicted.size <= was.size and ledger.order == was[evicted.size..]
     invariant map.size == old map.size - evicted.size and tracer.fits(map.tree)
+
+    // What has gone so far is handed back in order, and the last of it wouldn't have fitted.
     invariant every at, gone in evicted { hands_back(gone, old map.entries, was[at]) }
     invariant if evicted.last() is some(gone) { ledger.total + gone.cost > limit }
+
     invariant every leaf: NodeId {
       if (old ledger).has(leaf) == ledger.has(leaf) {
         identical(map.entries.get(leaf), (old map).entries.get(leaf))
