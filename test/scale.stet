@@ -157,10 +157,23 @@ fn deep_with_budget() {
     map.insert(reads, 7)
     check(map.get(input => -input)?.value == 7, "a long use")
     check(map.pin(input => -input) and map.unpin(input => -input), "a long pin")
-    var twin = copy map
     evicted = map.insert([Read { input: 0, value: 1 }], 8).evicted
     check(evicted.size == 1 and evicted[0].reads.list() == reads, "a long eviction")
-    check(evicted == twin.set_budget(0), "a comparison of long traces")
+  })
+}
+
+// All but the first of these are handed back as chains of a million links.
+fn deep_and_shared() {
+  start = List.filled_by(count, n => Read { input: n, value: -n })
+  timed("evict, read and compare three traces that share a million reads", () => {
+    var map = BudgetedMap<Int, Int, Int>.new(budget: 3)
+    for n in 0..3 { map.insert(start + [Read { input: -1, value: n }], n) }
+    evicted = map.set_budget(0)
+    for n, gone in evicted {
+      check(gone.reads.list() == start + [Read { input: -1, value: n }], "a long shared trace")
+    }
+
+    check(evicted[1].reads != evicted[2].reads, "a comparison of long traces")
   })
 }
 
@@ -176,5 +189,6 @@ fn main() {
     budgeted()
     pinned()
     deep_with_budget()
+    deep_and_shared()
   })
 }
