@@ -167,10 +167,10 @@ fn deep_and_shared() {
   start = List.filled_by(count, n => Read { input: n, value: -n })
   timed("evict, read and compare three traces that share a million reads", () => {
     var map = BudgetedMap<Int, Int, Int>.new(budget: 3)
-    for n in 0..3 { map.insert(start + [Read { input: -1, value: n }], n) }
+    for n in 0..3 { map.insert(copy start + [Read { input: -1, value: n }], n) }
     evicted = map.set_budget(0)
     for n, gone in evicted {
-      check(gone.reads.list() == start + [Read { input: -1, value: n }], "a long shared trace")
+      check(gone.reads.list() == copy start + [Read { input: -1, value: n }], "a long shared trace")
     }
 
     check(evicted[1].reads != evicted[2].reads, "a comparison of long traces")
