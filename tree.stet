@@ -224,8 +224,14 @@ pub fn Tree.prune(edit self, leaf: NodeId) {
     invariant @has(id)
       and @node(id).children.is_empty()
       and every other: NodeId { other == id or not @is_dead_end(other) }
-    invariant @is_part_of(old self)
     invariant id == leaf or (@entry(id) is none and @entry(leaf) is none)
+    invariant @is_part_of(old self)
+
+    // The prover finds this one for our own types, but not for all of those that callers have.
+    invariant every other: NodeId {
+      other == leaf or identical(@entry(other), (old self).entry(other))
+    }
+
     decreases @node(id).path.size
 
     id = @remove(id) else return
