@@ -1,14 +1,7 @@
 import system { FakeLog }
+import ./tests/helpers { Unavailable, answer, reads }
 
 type Pages = TraceMap<Text, Text, Text>
-
-// Turns "language=en region=US" into a trace.
-fn reads(line: Str) -> List<Read<Text, Text>> {
-  line.words().map(word => {
-    (input, value) = word.cut('=')
-    Read<Text, Text> { input, value: value else panic("a read is written input=value") }
-  })
-}
 
 // English depends on the region, and French doesn't.
 fn greetings() -> Pages {
@@ -21,13 +14,8 @@ fn greetings() -> Pages {
 
 // Looks up a context, and describes the questions and the outcome, as in "language? Bonjour".
 fn dialog(pages: Pages, context: Str) -> Text {
-  settings = Map.of(reads(context), setting => (setting.input, setting.value))
   var said = ""
-  found = pages.get(input => {
-    said.add("{input}? ")
-    settings[input]
-  })
-
+  found = pages.get(input => answer(context, input, edit said))
   "{said}{found else "miss"}"
 }
 
@@ -146,15 +134,8 @@ test "the earliest read that differs is the one that's refused, ahead of any con
   expect pages.size == 1 and dialog(pages, "language=fr") == "language? Bonjour"
 }
 
-data Unavailable { input: Text }
-
 test "a lookup passes on its caller's failure" {
-  pages = greetings()
-  expect pages.get(input => if input == "language" {
-    "en"
-  } else {
-    fail Unavailable { input }
-  }) fails Unavailable { input: "region" }
+  expect dialog(greetings(), "language=en") fails Unavailable { input: "region" }
 }
 
 test "a value can be optional, for an input that isn't set" {

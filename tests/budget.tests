@@ -1,14 +1,7 @@
 import tracemap { BudgetedMap, Conflict, InputChanged, OverBudget, Read, Removed }
+import ./helpers { Unavailable, answer, reads }
 
 type Pages = BudgetedMap<Text, Text, Text>
-
-// Turns "language=en region=US" into a trace.
-fn reads(line: Str) -> List<Read<Text, Text>> {
-  line.words().map(word => {
-    (input, value) = word.cut('=')
-    Read<Text, Text> { input, value: value else panic("a read is written input=value") }
-  })
-}
 
 // An entry that was handed back, with its reads in a list.
 data Gone { reads: List<Read<Text, Text>>, result: Text, cost: Size }
@@ -35,11 +28,6 @@ fn peek(pages: Pages, context: Str) -> Text {
   var said = ""
   found = pages.peek(input => answer(context, input, edit said))
   "{said}{found?.value else "miss"}"
-}
-
-fn answer(context: Str, input: Str, edit said: Text) -> Text {
-  said.add("{input}? ")
-  reads(context).first_where(seen => seen.input == input)?.value else panic("{input} has no value")
 }
 
 // A map that's just full. A was used least recently.
@@ -144,8 +132,6 @@ test "traces that are handed back print and compare as lists do, whatever they s
   expect "{together[1].reads}" == "{reads("language=en region=GB")}"
 }
 
-data Unavailable {}
-
 test "a lookup that fails uses nothing" {
   var pages = Pages.new(budget: 2)
   pages.insert(reads("language=en region=US"), "Howdy")
@@ -153,8 +139,8 @@ test "a lookup that fails uses nothing" {
   expect pages.get(input => if input == "language" {
     "en"
   } else {
-    fail Unavailable {}
-  }) fails Unavailable {}
+    fail Unavailable { input }
+  }) fails Unavailable { .. }
 
   expect listed(pages.insert(reads("language=de"), "Hallo").evicted)
     == [removed("language=en region=US", "Howdy", 1)]
@@ -237,13 +223,13 @@ test "one unpin undoes two pins, and is a use" {
   expect listed(pages.insert(reads("url=d"), "D", cost: 10).evicted) == [c(), b(), a()]
 }
 
-fn no_answer(_input: Str) -> Text { fail Unavailable {} }
+fn no_answer(input: Str) -> Text { fail Unavailable { input } }
 
 test "a pin that misses or fails changes nothing, and unpinning uses an entry that isn't pinned" {
   var pages = abc()
   expect not pages.pin(_ => "z") and not pages.unpin(_ => "z")
-  expect pages.pin(input => no_answer(input)) fails Unavailable {}
-  expect pages.unpin(input => no_answer(input)) fails Unavailable {}
+  expect pages.pin(input => no_answer(input)) fails Unavailable { .. }
+  expect pages.unpin(input => no_answer(input)) fails Unavailable { .. }
   expect pages.pinned_count() == 0
 
   expect pages.unpin(_ => "a")
@@ -255,10 +241,10 @@ test "a failure to answer is passed on by each call that asks, and uses nothing"
   var pages = Pages.new(budget: 2)
   pages.insert(reads("url=a"), "A")
   pages.insert(reads("url=b"), "B")
-  expect pages.get(input => no_answer(input)) fails Unavailable {}
-  expect pages.peek(input => no_answer(input)) fails Unavailable {}
-  expect pages.pin(input => no_answer(input)) fails Unavailable {}
-  expect pages.unpin(input => no_answer(input)) fails Unavailable {}
+  expect pages.get(input => no_answer(input)) fails Unavailable { .. }
+  expect pages.peek(input => no_answer(input)) fails Unavailable { .. }
+  expect pages.pin(input => no_answer(input)) fails Unavailable { .. }
+  expect pages.unpin(input => no_answer(input)) fails Unavailable { .. }
   expect pages.pinned_count() == 0
   expect listed(pages.insert(reads("url=c"), "C").evicted) == [removed("url=a", "A", 1)]
 }
