@@ -14,6 +14,18 @@ fn listed(entries: [Removed<Text, Text, Text>]) -> List<Gone> {
   entries.map(gone => Gone { reads: gone.reads.list(), result: gone.result, cost: gone.cost })
 }
 
+// These three make the calls that can remove entries, and return what was handed back. `store`
+// expects its entry to be new.
+fn store(edit pages: Pages, line: Str, page: Str, cost: Size = 1) -> ignorable List<Gone> {
+  stored = pages.insert(reads(line), page, cost)
+  expect stored.is_new
+  listed(stored.evicted)
+}
+
+fn set_budget(edit pages: Pages, budget: Size) -> List<Gone> { listed(pages.set_budget(budget)) }
+
+fn drop(edit pages: Pages, input: Text) -> List<Gone> { listed(pages.drop_input(input)) }
+
 // Looks up a context, and describes the questions and the outcome, as in "language? Bonjour". A
 // peek has to go the same way.
 fn dialog(edit pages: Pages, context: Str) -> Text {
@@ -33,9 +45,9 @@ fn peek(pages: Pages, context: Str) -> Text {
 // A map that's just full. A was used least recently.
 fn abc() -> Pages {
   var pages = Pages.new(budget: 10)
-  expect pages.insert(reads("url=a"), "A", cost: 3).evicted.is_empty()
-  expect pages.insert(reads("url=b"), "B", cost: 3).evicted.is_empty()
-  expect pages.insert(reads("url=c"), "C", cost: 4).evicted.is_empty()
+  expect store(edit pages, "url=a", "A", cost: 3).is_empty()
+  expect store(edit pages, "url=b", "B", cost: 3).is_empty()
+  expect store(edit pages, "url=c", "C", cost: 4).is_empty()
   expect pages.budget == 10 and pages.total_cost() == 10 and pages.size() == 3
   pages
 }
@@ -50,8 +62,7 @@ test "a hit is a use, and a peek or a miss isn't" {
   expect peek(pages, "url=b") == "url? B"
   expect dialog(edit pages, "url=z") == "url? miss"
 
-  stored = pages.insert(reads("url=d"), "D", cost: 5)
-  expect stored.is_new and listed(stored.evicted) == [b(), c()]
+  expect store(edit pages, "url=d", "D", cost: 5) == [b(), c()]
   expect pages.total_cost() == 8 and pages.size() == 2
   expect dialog(edit pages, "url=a") == "url? A" and dialog(edit pages, "url=d") == "url? D"
 }
@@ -61,7 +72,7 @@ test "storing an entry again is a use, and keeps its first cost" {
   again = pages.insert(reads("url=a url=a"), "A", cost: each(99, 0, 4))
   expect not again.is_new and again.evicted.is_empty() and pages.total_cost() == 10
 
-  expect listed(pages.insert(reads("url=e"), "E", cost: 0).evicted) == [b()]
+  expect store(edit pages, "url=e", "E", cost: 0) == [b()]
   expect pages.total_cost() == 8 and pages.size() == 3
 }
 
@@ -76,8 +87,7 @@ test "refusals come in order, and evict nothing and use nothing" {
     later: "e",
   }
 
-  stored = pages.insert(reads("url=d"), "D", cost: 10)
-  expect stored.is_new and listed(stored.evicted) == [a(), b(), c()] and pages.total_cost() == 10
+  expect store(edit pages, "url=d", "D", cost: 10) == [a(), b(), c()] and pages.total_cost() == 10
 }
 
 test "the message for an entry that's over the budget gives both numbers" {
@@ -104,26 +114,26 @@ test "a conflict holds both results, as a map with no budget gives them" {
 test "a hit can still be read after its entry is evicted" {
   var pages = abc()
   hit = pages.get(_ => "a")
-  expect listed(pages.insert(reads("url=d"), "D", cost: 10).evicted) == [b(), c(), a()]
+  expect store(edit pages, "url=d", "D", cost: 10) == [b(), c(), a()]
   expect hit?.value == "A"
 }
 
 test "an entry that was handed back outlasts the questions that it shared" {
   var pages = Pages.new(budget: 2)
-  pages.insert(reads("language=en region=US"), "Howdy")
-  pages.insert(reads("language=en region=GB"), "Hello")
+  store(edit pages, "language=en region=US", "Howdy")
+  store(edit pages, "language=en region=GB", "Hello")
   kept = copy pages.set_budget(1)[0]
   pages.drop_input("language")
-  pages.insert(reads("theme=dark"), "Night")
+  store(edit pages, "theme=dark", "Night")
   expect kept.result.value == "Howdy" and kept.cost == 1
   expect kept.reads.list() == reads("language=en region=US")
 }
 
 test "traces that are handed back print and compare as lists do, whatever they share" {
   var pages = Pages.new(budget: 3)
-  pages.insert(reads("language=en region=US"), "Howdy")
-  pages.insert(reads("language=en region=GB"), "Hello")
-  pages.insert(reads("language=fr"), "Bonjour")
+  store(edit pages, "language=en region=US", "Howdy")
+  store(edit pages, "language=en region=GB", "Hello")
+  store(edit pages, "language=fr", "Bonjour")
   var twin = copy pages
   together = pages.set_budget(0)
   expect together == twin.set_budget(2) + twin.set_budget(1) + twin.set_budget(0)
@@ -134,26 +144,25 @@ test "traces that are handed back print and compare as lists do, whatever they s
 
 test "a lookup that fails uses nothing" {
   var pages = Pages.new(budget: 2)
-  pages.insert(reads("language=en region=US"), "Howdy")
-  pages.insert(reads("language=fr"), "Bonjour")
+  store(edit pages, "language=en region=US", "Howdy")
+  store(edit pages, "language=fr", "Bonjour")
   expect pages.get(input => if input == "language" {
     "en"
   } else {
     fail Unavailable { input }
   }) fails Unavailable { .. }
 
-  expect listed(pages.insert(reads("language=de"), "Hallo").evicted)
-    == [removed("language=en region=US", "Howdy", 1)]
+  expect store(edit pages, "language=de", "Hallo") == [removed("language=en region=US", "Howdy", 1)]
 }
 
 test "an evicted entry takes with it just the questions that only it needed" {
   var pages = Pages.new(budget: 1)
-  pages.insert(reads("language=en region=US language=en"), "Howdy")
-  expect listed(pages.insert(reads("language=en region=GB"), "Hello").evicted)
+  store(edit pages, "language=en region=US language=en", "Howdy")
+  expect store(edit pages, "language=en region=GB", "Hello")
     == [removed("language=en region=US", "Howdy", 1)]
   expect dialog(edit pages, "language=en region=GB") == "language? region? Hello"
 
-  expect listed(pages.insert(reads("language=fr"), "Bonjour").evicted)
+  expect store(edit pages, "language=fr", "Bonjour")
     == [removed("language=en region=GB", "Hello", 1)]
   expect dialog(edit pages, "language=en region=GB") == "language? miss"
   expect pages.insert(reads("language=en"), "Hi").is_new
@@ -161,37 +170,35 @@ test "an evicted entry takes with it just the questions that only it needed" {
 
 test "the largest costs don't overflow the total" {
   var pages = Pages.new(budget: 1 << 56)
-  pages.insert(reads("url=a"), "A", cost: 1 << 56)
-  expect listed(pages.insert(reads("url=b"), "B", cost: 1 << 56).evicted)
-    == [removed("url=a", "A", 1 << 56)]
+  store(edit pages, "url=a", "A", cost: 1 << 56)
+  expect store(edit pages, "url=b", "B", cost: 1 << 56) == [removed("url=a", "A", 1 << 56)]
   expect pages.total_cost() == 1 << 56
 }
 
 test "a lower budget evicts at once, and one of 0 holds nothing" {
   var pages = abc()
-  expect listed(pages.set_budget(7)) == [a()]
+  expect set_budget(edit pages, 7) == [a()]
   expect pages.set_budget(100).is_empty() and pages.budget == 100 and pages.total_cost() == 7
-  expect listed(pages.set_budget(0)) == [b(), c()]
+  expect set_budget(edit pages, 0) == [b(), c()]
   expect dialog(edit pages, "url=b") == "miss"
   expect pages.insert(reads("url=a"), "A", cost: 0) fails OverBudget { cost: 1, budget: 0 }
   expect pages.insert([], "Z") fails OverBudget { cost: 1, budget: 0 }
 
   pages.set_budget(1)
   expect pages.insert([], "Z").is_new
-  expect listed(pages.set_budget(0)) == [removed("", "Z", 1)] and pages.size() == 0
+  expect set_budget(edit pages, 0) == [removed("", "Z", 1)] and pages.size() == 0
 }
 
 test "a drop hands back its entries, and frees their cost" {
   var pages = Pages.new(budget: 10)
-  pages.insert(reads("language=fr"), "Bonjour", cost: 2)
-  pages.insert(reads("language=en region=US"), "Howdy", cost: 5)
-  pages.insert(reads("language=de"), "Hallo", cost: 3)
-  expect listed(pages.drop_input("region")) == [removed("language=en region=US", "Howdy", 5)]
+  store(edit pages, "language=fr", "Bonjour", cost: 2)
+  store(edit pages, "language=en region=US", "Howdy", cost: 5)
+  store(edit pages, "language=de", "Hallo", cost: 3)
+  expect drop(edit pages, "region") == [removed("language=en region=US", "Howdy", 5)]
   expect pages.total_cost() == 5
 
-  expect pages.insert(reads("language=en"), "Hello", cost: 5).evicted.is_empty()
-  expect listed(pages.insert(reads("language=it"), "Ciao", cost: 1).evicted)
-    == [removed("language=fr", "Bonjour", 2)]
+  expect store(edit pages, "language=en", "Hello", cost: 5).is_empty()
+  expect store(edit pages, "language=it", "Ciao", cost: 1) == [removed("language=fr", "Bonjour", 2)]
   expect pages.total_cost() == 9
 
   pages.drop_input("language")
@@ -202,7 +209,7 @@ test "a store passes over a pinned entry" {
   var pages = abc()
   expect pages.pin(_ => "a")
   expect dialog(edit pages, "url=b") == "url? B" and dialog(edit pages, "url=c") == "url? C"
-  expect listed(pages.insert(reads("url=d"), "D", cost: 3).evicted) == [b()]
+  expect store(edit pages, "url=d", "D", cost: 3) == [b()]
   expect pages.total_cost() == 10 and pages.pinned_count() == 1
   expect dialog(edit pages, "url=a") == "url? A"
 }
@@ -211,7 +218,7 @@ test "the entries that aren't pinned go least recently used first" {
   var pages = abc()
   pages.pin(_ => "b")
   expect dialog(edit pages, "url=c") == "url? C" and dialog(edit pages, "url=a") == "url? A"
-  expect listed(pages.insert(reads("url=d"), "D", cost: 7).evicted) == [c(), a()]
+  expect store(edit pages, "url=d", "D", cost: 7) == [c(), a()]
   expect pages.total_cost() == 10 and pages.size() == 2
 }
 
@@ -220,7 +227,7 @@ test "one unpin undoes two pins, and is a use" {
   expect pages.pin(_ => "a") and pages.pin(_ => "a") and pages.pinned_count() == 1
   expect dialog(edit pages, "url=b") == "url? B"
   expect pages.unpin(_ => "a") and pages.pinned_count() == 0
-  expect listed(pages.insert(reads("url=d"), "D", cost: 10).evicted) == [c(), b(), a()]
+  expect store(edit pages, "url=d", "D", cost: 10) == [c(), b(), a()]
 }
 
 fn no_answer(input: Str) -> Text { fail Unavailable { input } }
@@ -233,20 +240,19 @@ test "a pin that misses or fails changes nothing, and unpinning uses an entry th
   expect pages.pinned_count() == 0
 
   expect pages.unpin(_ => "a")
-  expect listed(pages.insert(reads("url=d"), "D", cost: 1).evicted) == [b()]
-    and pages.total_cost() == 8
+  expect store(edit pages, "url=d", "D", cost: 1) == [b()] and pages.total_cost() == 8
 }
 
 test "a failure to answer is passed on by each call that asks, and uses nothing" {
   var pages = Pages.new(budget: 2)
-  pages.insert(reads("url=a"), "A")
-  pages.insert(reads("url=b"), "B")
+  store(edit pages, "url=a", "A")
+  store(edit pages, "url=b", "B")
   expect pages.get(input => no_answer(input)) fails Unavailable { .. }
   expect pages.peek(input => no_answer(input)) fails Unavailable { .. }
   expect pages.pin(input => no_answer(input)) fails Unavailable { .. }
   expect pages.unpin(input => no_answer(input)) fails Unavailable { .. }
   expect pages.pinned_count() == 0
-  expect listed(pages.insert(reads("url=c"), "C").evicted) == [removed("url=a", "A", 1)]
+  expect store(edit pages, "url=c", "C") == [removed("url=a", "A", 1)]
 }
 
 test "a pinned entry conflicts like any other, and a lower budget passes over it" {
@@ -255,33 +261,32 @@ test "a pinned entry conflicts like any other, and a lower budget passes over it
   expect not pages.insert(reads("url=a"), "A", cost: 9).is_new
   expect pages.insert(reads("url=a"), "X") fails Conflict { agreed: 1, .. }
   expect dialog(edit pages, "url=b") == "url? B" and dialog(edit pages, "url=c") == "url? C"
-  expect listed(pages.set_budget(3)) == [b(), c()]
+  expect set_budget(edit pages, 3) == [b(), c()]
   expect pages.total_cost() == 3 and pages.pinned_count() == 1
 }
 
 test "pinning asks as a lookup does, and the entry outlasts those that share its questions" {
   var pages = Pages.new(budget: 2), said = ""
-  pages.insert(reads("language=en region=US"), "Howdy")
+  store(edit pages, "language=en region=US", "Howdy")
   expect pages.pin(input => answer("language=en region=US theme=dark", input, edit said))
   expect said == "language? region? "
 
-  expect pages.insert(reads("language=fr"), "Bonjour").evicted.is_empty()
-  expect listed(pages.insert(reads("language=en region=GB"), "Hello").evicted)
+  expect store(edit pages, "language=fr", "Bonjour").is_empty()
+  expect store(edit pages, "language=en region=GB", "Hello")
     == [removed("language=fr", "Bonjour", 1)]
-  expect listed(pages.insert(reads("language=de"), "Hallo").evicted)
-    == [removed("language=en region=GB", "Hello", 1)]
+  expect store(edit pages, "language=de", "Hallo") == [removed("language=en region=GB", "Hello", 1)]
   expect dialog(edit pages, "language=en region=US") == "language? region? Howdy"
 }
 
 test "a drop removes a pinned entry, and its pin doesn't pass to a new one" {
   var pages = Pages.new(budget: 2)
-  pages.insert(reads("url=a"), "A")
+  store(edit pages, "url=a", "A")
   pages.pin(_ => "a")
-  expect listed(pages.drop_input("url")) == [removed("url=a", "A", 1)] and pages.pinned_count() == 0
+  expect drop(edit pages, "url") == [removed("url=a", "A", 1)] and pages.pinned_count() == 0
 
-  pages.insert(reads("url=a"), "A")
-  pages.insert(reads("url=b"), "B")
-  expect pages.pinned_count() == 0 and listed(pages.set_budget(1)) == [removed("url=a", "A", 1)]
+  store(edit pages, "url=a", "A")
+  store(edit pages, "url=b", "B")
+  expect pages.pinned_count() == 0 and set_budget(edit pages, 1) == [removed("url=a", "A", 1)]
 }
 
 // In the next two, the budget outranks a pin. A was pinned first, but B is the less recently used
@@ -297,16 +302,16 @@ test "a store evicts pinned entries only if it can't fit beside them" {
   (cost, evicted) = each<(Size, List<Gone>)>((4, [c()]), (5, [c(), b()]), (10, [c(), b(), a()]))
   var pages = with_a_and_b_pinned()
   expect pages.insert(reads("url=d"), "D", cost: 11) fails OverBudget { cost: 11, budget: 10 }
-  expect listed(pages.insert(reads("url=d"), "D", cost).evicted) == evicted
+  expect store(edit pages, "url=d", "D", cost) == evicted
   expect pages.pinned_count() == 3 - evicted.size and pages.total_cost() <= 10
   expect dialog(edit pages, "url=d") == "url? D"
 }
 
 test "a lower budget evicts pinned entries only if they cost more than it" {
   var pages = with_a_and_b_pinned()
-  expect listed(pages.set_budget(6)) == [c()] and pages.pinned_count() == 2
-  expect listed(pages.set_budget(5)) == [b()]
+  expect set_budget(edit pages, 6) == [c()] and pages.pinned_count() == 2
+  expect set_budget(edit pages, 5) == [b()]
     and pages.pinned_count() == 1
     and pages.total_cost() == 3
-  expect listed(pages.set_budget(0)) == [a()] and pages.pinned_count() == 0 and pages.size() == 0
+  expect set_budget(edit pages, 0) == [a()] and pages.pinned_count() == 0 and pages.size() == 0
 }
