@@ -56,6 +56,8 @@ fn a() -> Gone { removed("url=a", "A", 3) }
 fn b() -> Gone { removed("url=b", "B", 3) }
 fn c() -> Gone { removed("url=c", "C", 4) }
 
+// Uses and eviction.
+
 test "a hit is a use, and a peek or a miss isn't" {
   var pages = abc()
   expect dialog(edit pages, "url=a") == "url? A"
@@ -74,85 +76,6 @@ test "storing an entry again is a use, and keeps its first cost" {
 
   expect store(edit pages, "url=e", "E", cost: 0) == [b()]
   expect pages.total_cost() == 8 and pages.size() == 3
-}
-
-test "refusals come in order, and evict nothing and use nothing" {
-  var pages = abc()
-  expect pages.insert(reads("url=d"), "D", cost: 11) fails OverBudget { cost: 11, budget: 10 }
-  expect pages.insert(reads("url=a"), "X", cost: 3) fails Conflict { agreed: 1, .. }
-  expect pages.insert(reads("url=a"), "X", cost: 11) fails Conflict { agreed: 1, .. }
-  expect pages.insert(reads("url=d url=e"), "D", cost: 11) fails InputChanged {
-    input: "url",
-    first: "d",
-    later: "e",
-  }
-
-  expect store(edit pages, "url=d", "D", cost: 10) == [a(), b(), c()] and pages.total_cost() == 10
-}
-
-test "the message for an entry that's over the budget gives both numbers" {
-  var pages = abc()
-  _ = pages.insert(reads("url=d"), "D", cost: 11) catch refusal {
-    expect "{refusal}" == "the entry costs 11, and the whole budget is 10"
-    return
-  }
-
-  panic("the entry was accepted")
-}
-
-test "a conflict holds both results, as a map with no budget gives them" {
-  var pages = abc()
-  _ = pages.insert(reads("url=a url=a"), "X") catch Conflict(conflict) {
-    expect conflict.refused.reads == reads("url=a") and conflict.refused.result == "X"
-    expect conflict.stored.reads == reads("url=a") and conflict.stored.result == "A"
-    return
-  }
-
-  panic("the entry was accepted")
-}
-
-test "a hit can still be read after its entry is evicted" {
-  var pages = abc()
-  hit = pages.get(_ => "a")
-  expect store(edit pages, "url=d", "D", cost: 10) == [b(), c(), a()]
-  expect hit?.value == "A"
-}
-
-test "an entry that was handed back outlasts the questions that it shared" {
-  var pages = Pages.new(budget: 2)
-  store(edit pages, "language=en region=US", "Howdy")
-  store(edit pages, "language=en region=GB", "Hello")
-  kept = copy pages.set_budget(1)[0]
-  pages.drop_input("language")
-  store(edit pages, "theme=dark", "Night")
-  expect kept.result.value == "Howdy" and kept.cost == 1
-  expect kept.reads.list() == reads("language=en region=US")
-}
-
-test "traces that are handed back print and compare as lists do, whatever they share" {
-  var pages = Pages.new(budget: 3)
-  store(edit pages, "language=en region=US", "Howdy")
-  store(edit pages, "language=en region=GB", "Hello")
-  store(edit pages, "language=fr", "Bonjour")
-  var twin = copy pages
-  together = pages.set_budget(0)
-  expect together == twin.set_budget(2) + twin.set_budget(1) + twin.set_budget(0)
-  expect together[0].reads != together[1].reads
-  expect together.map(gone => gone.reads.size) == [2, 2, 1]
-  expect "{together[1].reads}" == "{reads("language=en region=GB")}"
-}
-
-test "a lookup that fails uses nothing" {
-  var pages = Pages.new(budget: 2)
-  store(edit pages, "language=en region=US", "Howdy")
-  store(edit pages, "language=fr", "Bonjour")
-  expect pages.get(input => if input == "language" {
-    "en"
-  } else {
-    fail Unavailable { input }
-  }) fails Unavailable { .. }
-
-  expect store(edit pages, "language=de", "Hallo") == [removed("language=en region=US", "Howdy", 1)]
 }
 
 test "an evicted entry takes with it just the questions that only it needed" {
@@ -189,6 +112,45 @@ test "a lower budget evicts at once, and one of 0 holds nothing" {
   expect set_budget(edit pages, 0) == [removed("", "Z", 1)] and pages.size() == 0
 }
 
+// Refusals.
+
+test "refusals come in order, and evict nothing and use nothing" {
+  var pages = abc()
+  expect pages.insert(reads("url=d"), "D", cost: 11) fails OverBudget { cost: 11, budget: 10 }
+  expect pages.insert(reads("url=a"), "X", cost: 3) fails Conflict { agreed: 1, .. }
+  expect pages.insert(reads("url=a"), "X", cost: 11) fails Conflict { agreed: 1, .. }
+  expect pages.insert(reads("url=d url=e"), "D", cost: 11) fails InputChanged {
+    input: "url",
+    first: "d",
+    later: "e",
+  }
+
+  expect store(edit pages, "url=d", "D", cost: 10) == [a(), b(), c()] and pages.total_cost() == 10
+}
+
+test "the message for an entry that's over the budget gives both numbers" {
+  var pages = abc()
+  _ = pages.insert(reads("url=d"), "D", cost: 11) catch refusal {
+    expect "{refusal}" == "the entry costs 11, and the whole budget is 10"
+    return
+  }
+
+  panic("the entry was accepted")
+}
+
+test "a conflict holds both results, as a map with no budget gives them" {
+  var pages = abc()
+  _ = pages.insert(reads("url=a url=a"), "X") catch Conflict(conflict) {
+    expect conflict.refused.reads == reads("url=a") and conflict.refused.result == "X"
+    expect conflict.stored.reads == reads("url=a") and conflict.stored.result == "A"
+    return
+  }
+
+  panic("the entry was accepted")
+}
+
+// Drops, and what's handed back.
+
 test "a drop hands back its entries, and frees their cost" {
   var pages = Pages.new(budget: 10)
   store(edit pages, "language=fr", "Bonjour", cost: 2)
@@ -204,6 +166,39 @@ test "a drop hands back its entries, and frees their cost" {
   pages.drop_input("language")
   expect pages.total_cost() == 0 and pages.size() == 0
 }
+
+test "a hit can still be read after its entry is evicted" {
+  var pages = abc()
+  hit = pages.get(_ => "a")
+  expect store(edit pages, "url=d", "D", cost: 10) == [b(), c(), a()]
+  expect hit?.value == "A"
+}
+
+test "an entry that was handed back outlasts the questions that it shared" {
+  var pages = Pages.new(budget: 2)
+  store(edit pages, "language=en region=US", "Howdy")
+  store(edit pages, "language=en region=GB", "Hello")
+  kept = copy pages.set_budget(1)[0]
+  pages.drop_input("language")
+  store(edit pages, "theme=dark", "Night")
+  expect kept.result.value == "Howdy" and kept.cost == 1
+  expect kept.reads.list() == reads("language=en region=US")
+}
+
+test "traces that are handed back print and compare as lists do, whatever they share" {
+  var pages = Pages.new(budget: 3)
+  store(edit pages, "language=en region=US", "Howdy")
+  store(edit pages, "language=en region=GB", "Hello")
+  store(edit pages, "language=fr", "Bonjour")
+  var twin = copy pages
+  together = pages.set_budget(0)
+  expect together == twin.set_budget(2) + twin.set_budget(1) + twin.set_budget(0)
+  expect together[0].reads != together[1].reads
+  expect together.map(gone => gone.reads.size) == [2, 2, 1]
+  expect "{together[1].reads}" == "{reads("language=en region=GB")}"
+}
+
+// Pins.
 
 test "a store passes over a pinned entry" {
   var pages = abc()
@@ -230,29 +225,12 @@ test "one unpin undoes two pins, and is a use" {
   expect store(edit pages, "url=d", "D", cost: 10) == [c(), b(), a()]
 }
 
-fn no_answer(input: Str) -> Text { fail Unavailable { input } }
-
-test "a pin that misses or fails changes nothing, and unpinning uses an entry that isn't pinned" {
+test "a pin that misses changes nothing, and unpinning uses an entry that isn't pinned" {
   var pages = abc()
-  expect not pages.pin(_ => "z") and not pages.unpin(_ => "z")
-  expect pages.pin(input => no_answer(input)) fails Unavailable { .. }
-  expect pages.unpin(input => no_answer(input)) fails Unavailable { .. }
-  expect pages.pinned_count() == 0
+  expect not pages.pin(_ => "z") and not pages.unpin(_ => "z") and pages.pinned_count() == 0
 
   expect pages.unpin(_ => "a")
   expect store(edit pages, "url=d", "D", cost: 1) == [b()] and pages.total_cost() == 8
-}
-
-test "a failure to answer is passed on by each call that asks, and uses nothing" {
-  var pages = Pages.new(budget: 2)
-  store(edit pages, "url=a", "A")
-  store(edit pages, "url=b", "B")
-  expect pages.get(input => no_answer(input)) fails Unavailable { .. }
-  expect pages.peek(input => no_answer(input)) fails Unavailable { .. }
-  expect pages.pin(input => no_answer(input)) fails Unavailable { .. }
-  expect pages.unpin(input => no_answer(input)) fails Unavailable { .. }
-  expect pages.pinned_count() == 0
-  expect store(edit pages, "url=c", "C") == [removed("url=a", "A", 1)]
 }
 
 test "a pinned entry conflicts like any other, and a lower budget passes over it" {
@@ -314,4 +292,44 @@ test "a lower budget evicts pinned entries only if they cost more than it" {
     and pages.pinned_count() == 1
     and pages.total_cost() == 3
   expect set_budget(edit pages, 0) == [a()] and pages.pinned_count() == 0 and pages.size() == 0
+}
+
+// An `ask` that fails.
+
+type Asking = get | peek | pin | unpin
+
+// Makes a call that has to fail, and describes how, as in "language? no language".
+fn failed_dialog(edit pages: Pages, call: Asking, context: Str) -> Text {
+  var said = ""
+  _ = match call {
+    :get => pages.get(input => answer(context, input, edit said)) is not none
+    :peek => pages.peek(input => answer(context, input, edit said)) is not none
+    :pin => pages.pin(input => answer(context, input, edit said))
+    :unpin => pages.unpin(input => answer(context, input, edit said))
+  } catch Unavailable { input } {
+    return "{said}no {input}"
+  }
+
+  panic("the failure wasn't passed on")
+}
+
+test "a failure to answer is passed on by each call that asks, and changes nothing" {
+  (call, is_pinned) = (each(Asking.all), each(false, true))
+  var pages = Pages.new(budget: 2)
+  store(edit pages, "language=en region=US", "Howdy")
+  if is_pinned {
+    pages.pin(input => if input == "language" { "en" } else { "US" })
+  }
+
+  store(edit pages, "language=fr", "Bonjour")
+
+  expect failed_dialog(edit pages, call, "") == "language? no language"
+  expect failed_dialog(edit pages, call, "language=en") == "language? region? no region"
+  expect pages.pinned_count() == if is_pinned { 1 } else { 0 }
+  expect store(edit pages, "language=de", "Hallo")
+    == if is_pinned {
+      [removed("language=fr", "Bonjour", 1)]
+    } else {
+      [removed("language=en region=US", "Howdy", 1)]
+    }
 }
