@@ -59,6 +59,13 @@ test "an empty map, or a result that read nothing, asks nothing" {
   expect dialog(pages, "language=en") == "Hi"
 }
 
+test "empty text is an input, a value and a result like any other" {
+  var pages = Pages.new()
+  pages.insert([Read { input: "", value: "" }], "")
+  expect pages.get(_ => "") == "" and pages.get(_ => "x") is none
+  expect pages.drop_input("") == 1 and pages.size == 0
+}
+
 test "storing an entry again changes nothing" {
   var pages = greetings()
   expect not pages.insert(reads("language=en region=US"), "Howdy")

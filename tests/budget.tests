@@ -112,6 +112,18 @@ test "a lower budget evicts at once, and one of 0 holds nothing" {
   expect set_budget(edit pages, 0) == [removed("", "Z", 1)] and pages.size() == 0
 }
 
+test "a result that read nothing can be pinned and evicted, but not dropped" {
+  var pages = Pages.new(budget: 5), said = ""
+  store(edit pages, "", "Hi", cost: 2)
+  expect pages.pin(input => answer("", input, edit said)) and said == ""
+  expect drop(edit pages, "language").is_empty()
+  expect pages.insert(reads("language=fr"), "Bonjour") fails Conflict { agreed: 0, .. }
+
+  evicted = pages.set_budget(1)
+  expect listed(evicted) == [removed("", "Hi", 2)] and pages.pinned_count() == 0
+  expect evicted[0].reads.size == 0 and "{evicted[0].reads}" == "[]"
+}
+
 // Refusals.
 
 test "refusals come in order, and evict nothing and use nothing" {
@@ -138,6 +150,15 @@ test "the message for an entry that's over the budget gives both numbers" {
   panic("the entry was accepted")
 }
 
+test "an entry that was over the budget is new once the budget has room for it" {
+  var pages = Pages.new(budget: 10)
+  store(edit pages, "url=a", "A", cost: 4)
+  expect store(edit pages, "url=b", "B", cost: 11) fails OverBudget { cost: 11, budget: 10 }
+  expect set_budget(edit pages, 15).is_empty()
+  expect store(edit pages, "url=b", "B", cost: 11).is_empty() and pages.total_cost() == 15
+  expect store(edit pages, "url=c", "C") == [removed("url=a", "A", 4)] and pages.total_cost() == 12
+}
+
 test "a conflict holds both results, as a map with no budget gives them" {
   var pages = abc()
   _ = pages.insert(reads("url=a url=a"), "X") catch Conflict(conflict) {
@@ -147,6 +168,30 @@ test "a conflict holds both results, as a map with no budget gives them" {
   }
 
   panic("the entry was accepted")
+}
+
+test "a conflict has the message that a map with no budget gives" {
+  var pages = Pages.new(budget: 10)
+  store(edit pages, "url=a", "A", cost: 3)
+  _ = pages.insert(reads("url=a"), "X") catch refusal {
+    expect "{refusal}"
+      == "after 1 identical answer, the new entry gives X where a stored one gives A: "
+        + `["url" = a] => A`
+    return
+  }
+
+  panic("the entry was accepted")
+}
+
+test "results are compared with ==, so a NaN conflicts with itself and the first zero is kept" {
+  var ratios = BudgetedMap<Text, Text, F64>.new(budget: 5)
+  ratios.insert(reads("sold=0"), 0.0 / 0.0)
+  expect ratios.insert(reads("sold=0"), 0.0 / 0.0) fails Conflict { agreed: 1, .. }
+
+  expect ratios.insert(reads("sold=1"), 0.0).is_new
+  expect not ratios.insert(reads("sold=1"), -0.0).is_new
+  expect ratios.get(_ => "1")?.value is some(ratio) and ratio.bits() == 0
+  expect ratios.size() == 2
 }
 
 // Drops, and what's handed back.
@@ -165,6 +210,42 @@ test "a drop hands back its entries, and frees their cost" {
 
   pages.drop_input("language")
   expect pages.total_cost() == 0 and pages.size() == 0
+}
+
+test "a drop takes its pins and its questions with it, and leaves the others in order" {
+  var pages = Pages.new(budget: 4)
+  store(edit pages, "language=en region=US", "Howdy")
+  store(edit pages, "language=en region=GB", "Hello")
+  store(edit pages, "language=fr", "Bonjour")
+  store(edit pages, "language=de", "Hallo")
+  expect pages.pin(input => if input == "language" { "en" } else { "GB" })
+  expect dialog(edit pages, "language=fr") == "language? Bonjour"
+
+  expect drop(edit pages, "region").sorted_by(gone => gone.result)
+    == [removed("language=en region=GB", "Hello", 1), removed("language=en region=US", "Howdy", 1)]
+  expect pages.total_cost() == 2 and pages.pinned_count() == 0
+  expect dialog(edit pages, "language=en") == "language? miss"
+  expect set_budget(edit pages, 1) == [removed("language=de", "Hallo", 1)]
+}
+
+test "entries that go in one call each have their own trace, wherever those part" {
+  var pages = Pages.new(budget: 5), said = ""
+  store(edit pages, "a=1 b=1 c=1", "P")
+  store(edit pages, "a=2 d=1", "Q")
+  store(edit pages, "a=1 b=2", "R")
+  store(edit pages, "a=1 b=1 c=2", "S")
+  store(edit pages, "a=2 d=2", "T")
+  expect pages.pin(input => answer("a=1 b=2", input, edit said))
+  expect dialog(edit pages, "a=1 b=1 c=1") == "a? b? c? P"
+
+  expect set_budget(edit pages, 0) == [
+    removed("a=2 d=1", "Q", 1),
+    removed("a=1 b=1 c=2", "S", 1),
+    removed("a=2 d=2", "T", 1),
+    removed("a=1 b=1 c=1", "P", 1),
+    removed("a=1 b=2", "R", 1),
+  ]
+  expect dialog(edit pages, "") == "miss"
 }
 
 test "a hit can still be read after its entry is evicted" {
