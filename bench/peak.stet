@@ -5,6 +5,7 @@
 
 import tracemap { BudgetedMap, Read, Removed, TraceMap }
 import unix { Process }
+import ../test/check { check }
 
 type Pages = BudgetedMap<Text, Text, Text>
 type Reads = List<Read<Text, Text>>
@@ -13,10 +14,6 @@ type Gone = Removed<Text, Text, Text>
 const megabyte = 1 << 20
 
 fn saw(take input: Text, take value: Text) -> Read<Text, Text> { Read { input, value } }
-
-fn check(is_right: Bool, what: Str) {
-  if not is_right { panic("wrong: {what}") }
-}
 
 fn peak() -> Int {
   :ok(_, _, bytes) = Process.resource_usage() else panic("the system reports a peak")

@@ -2,28 +2,38 @@
 
 import tasks
 import tracemap { BudgetedMap, Read }
+import ./check { check }
 
 type Pages = BudgetedMap<Text, Text, Text>
 
 fn url(path: Str) -> List<Read<Text, Text>> { [Read { input: "url", value: path }] }
 
-// A crawler asks for two million pages, while visitors keep asking for the home page.
-fn crawl() {
-  var pages = Pages.new(budget: 100_000), evicted = 0
-  pages.insert(url("home"), "Home")
+// A crawler asks for two million pages, which have to be evicted in that same order. This returns
+// how many were. `between` is called after each one is stored.
+fn crawl(edit pages: Pages, between: fn(edit Pages)) -> Int {
+  var evicted = 0
   for n in 0..2_000_000 {
     for gone in pages.insert(url("/{n}"), "page {n}").evicted {
-      if gone.reads.list() != url("/{evicted}") or gone.result.value != "page {evicted}" {
-        panic("a page was evicted out of turn")
-      }
-
+      check(gone.reads.list() == url("/{evicted}"), "an evicted trace")
+      check(gone.result.value == "page {evicted}", "an evicted page")
       evicted += 1
     }
 
-    if pages.get(_ => "home")?.value != "Home" { panic("the home page was evicted") }
+    between(edit pages)
   }
 
-  if evicted != 1_900_001 or pages.size() != 100_000 { panic("the wrong number were evicted") }
+  evicted
+}
+
+// Visitors keep asking for the home page during a crawl.
+fn crawl_past_visitors() {
+  var pages = Pages.new(budget: 100_000)
+  pages.insert(url("home"), "Home")
+  evicted = crawl(edit pages, (edit crawled) => {
+    check(crawled.get(_ => "home")?.value == "Home", "the home page")
+  })
+
+  check(evicted == 1_900_001 and pages.size() == 100_000, "the number evicted")
 }
 
 // Copying the page for each hit would take many minutes.
@@ -31,40 +41,30 @@ fn serve_a_large_page() {
   var pages = Pages.new(budget: 1 << 30)
   pages.insert(url("atlas"), "x".repeat(10 << 20), cost: 10 << 20)
   for _ in 0..1_000_000 {
-    if pages.get(_ => "atlas")?.size != 10 << 20 { panic("the large page wasn't found") }
+    check(pages.get(_ => "atlas")?.size == 10 << 20, "the large page")
   }
 }
 
 // Half of the room is pinned, and used less recently than anything else. Stepping over those
 // entries for each eviction would take many minutes.
 fn crawl_past_pins() {
-  var pages = Pages.new(budget: 200_000), evicted = 0
+  var pages = Pages.new(budget: 200_000)
   for n in 0..100_000 {
     pages.insert(url("/kept/{n}"), "kept {n}")
-    if not pages.pin(_ => "/kept/{n}") { panic("a page wasn't there to be pinned") }
+    check(pages.pin(_ => "/kept/{n}"), "a pin")
   }
 
-  for n in 0..2_000_000 {
-    for gone in pages.insert(url("/{n}"), "page {n}").evicted {
-      if gone.reads.list() != url("/{evicted}") or gone.result.value != "page {evicted}" {
-        panic("a page was evicted out of turn")
-      }
-
-      evicted += 1
-    }
-  }
-
-  if evicted != 1_900_000 { panic("the wrong number were evicted") }
-  if pages.pinned_count() != 100_000 { panic("the wrong number are pinned") }
+  check(crawl(edit pages, (edit _) => {}) == 1_900_000, "the number evicted past the pins")
+  check(pages.pinned_count() == 100_000, "the number pinned")
   for n in 0..100_000 {
-    if pages.get(_ => "/kept/{n}")?.value != "kept {n}" { panic("a pinned page was evicted") }
+    check(pages.get(_ => "/kept/{n}")?.value == "kept {n}", "a pinned page")
   }
 }
 
 // This takes a few seconds. The first 200,000 pages already need over 40 MB.
 fn main() {
   tasks.isolated(limits: tasks.Limits { cpu: :total(30s), memory: 48 << 20 }, () => {
-    crawl()
+    crawl_past_visitors()
     serve_a_large_page()
   })
 

@@ -3,14 +3,11 @@
 
 import tasks
 import tracemap { BudgetedMap, Conflict, InputChanged, Read, TraceMap }
+import ./check { check }
 
 type Numbers = TraceMap<Int, Int, Int>
 
 const count = 1_000_000
-
-fn check(is_right: Bool, what: Str) {
-  if not is_right { panic("wrong: {what}") }
-}
 
 fn timed<E>(what: Str, work: fn() fails E) fails E {
   start = Clock.monotonic()
