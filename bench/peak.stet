@@ -1,7 +1,12 @@
-// Workloads that hold built code to limits on its peak resident memory. test/peak.sh runs them.
+// A test that holds built code to limits on its peak resident memory. To add a workload, write its
+// function, and give it a line and a limit in `list_workloads`.
+//
+// A process has just one peak, so test/peak.sh runs this once for each workload. It's in bench/
+// because `stet test` would run a program in test/ just once, and reports one in a folder below
+// that as not tested.
 //
 // Use no tasks or child processes here. A program that has them rounds its blocks up by as much as
-// a quarter, whatever the map does, and these limits don't allow for that.
+// a third, whatever the map does, and these limits don't allow for that.
 
 import tracemap { BudgetedMap, Read, Removed, TraceMap }
 import unix { Process }
@@ -15,9 +20,50 @@ const megabyte = 1 << 20
 
 fn saw(take input: Text, take value: Text) -> Read<Text, Text> { Read { input, value } }
 
-fn peak() -> Int {
-  :ok(_, _, bytes) = Process.resource_usage() else panic("the system reports a peak")
-  bytes
+fn list_workloads(edit runner: Runner) {
+  runner.add("read what a lower budget evicts", megabytes: 85, read_what_goes)
+  runner.add("drop entries that share 40 settings", megabytes: 85, drop_after_settings)
+  runner.add("keep one entry of each drop", megabytes: 30, keep_one_of_each_drop)
+  for removal in Removal.all {
+    runner.add("ignore what goes: {removal}", megabytes: 85, () => ignore_what_goes(removal))
+    for bulk in Bulk.all {
+      for groups in [1, 100, bulky_count / 2, bulky_count] {
+        runner.add_removal(
+          "read bulky traces: {removal}, {bulk}, {groups} groups",
+          times_full_map: 3,
+          () => bulky_pages(bulk, groups),
+          (edit pages) => remove_bulky(edit pages, bulk, groups, removal),
+        )
+      }
+    }
+  }
+
+  // An entry takes the room of what it holds, however that was built.
+  runner.add("store built pages", megabytes: 40, () => store_built_pages(is_preview: false))
+  runner.add("store previews", megabytes: 40, () => store_built_pages(is_preview: true))
+  runner.add("store frozen copies", megabytes: 12, store_frozen_copies)
+  for slack in Slack.all {
+    for has_budget in [false, true] {
+      title = "store spare room: {slack}, has_budget: {has_budget}"
+      runner.add(title, megabytes: 12, () => store_slack(slack, has_budget))
+    }
+  }
+
+  // Whatever shape its traces have, a full map at the advised costs is within a quarter of its
+  // budget.
+  for (url_size, page_size) in [(8000, 100), (2000, 2048)] {
+    title = "store URLs of {url_size} bytes"
+    runner.add(title, megabytes: 320, () => store_long_urls(url_size, page_size))
+  }
+
+  for (reads, has_own_inputs) in [(1, false), (2, false), (2, true), (20, false), (20, true)] {
+    for input_size in [0, 300, 8000] {
+      for value_size in [0, 300, 8000] {
+        shape = Shape { reads, has_own_inputs, input_size, value_size }
+        runner.add("store as advised: {shape}", megabytes: 40, () => store_as_advised(shape))
+      }
+    }
+  }
 }
 
 // The calls that can remove many entries at once.
@@ -43,7 +89,7 @@ fn pages_after(start: Reads) -> Pages {
 
 fn long_template() -> Reads { [saw("template", "t".repeat(20_000))] }
 
-fn ignore_what_goes(removal: Removal) -> Int {
+fn ignore_what_goes(removal: Removal) {
   var pages = pages_after(long_template())
   _ = remove_many(edit pages, removal, at_url(long_template(), "large"))
   left = match removal {
@@ -53,10 +99,9 @@ fn ignore_what_goes(removal: Removal) -> Int {
   }
 
   check(pages.size() == left, "the number left")
-  85 * megabyte
 }
 
-fn read_what_goes() -> Int {
+fn read_what_goes() {
   start = long_template()
   var pages = pages_after(start)
   evicted = pages.set_budget(50_000)
@@ -65,16 +110,13 @@ fn read_what_goes() -> Int {
     check(gone.result.value == "page {n}" and gone.cost == 1, "an evicted page")
     check(gone.reads.list() == at_url(start, "{n}"), "an evicted trace")
   }
-
-  85 * megabyte
 }
 
-fn drop_after_settings() -> Int {
+fn drop_after_settings() {
   start: Reads = [saw("template", "short")] + List.filled_by(40, n => saw("setting{n}", "on"))
   var pages = pages_after(start)
   dropped = pages.drop_input("template")
   check(dropped.size == 100_000 and dropped.all(gone => gone.reads.size == 42), "what's dropped")
-  85 * megabyte
 }
 
 // What makes a trace large.
@@ -94,25 +136,23 @@ fn bulky_trace(bulk: Bulk, groups: Int, n: Int) -> Reads {
 
 const bulky_count = 10_000
 
-// Whatever entries share, removing them and reading their traces may take three times what the full
-// map did.
-fn remove_bulky(bulk: Bulk, groups: Int, removal: Removal) -> Int {
+fn bulky_pages(bulk: Bulk, groups: Int) -> Pages {
   var pages = Pages.new(budget: bulky_count)
   for n in 0..bulky_count { pages.insert(bulky_trace(bulk, groups, n), "{n}") }
-  full = peak()
+  pages
+}
 
+fn remove_bulky(edit pages: Pages, bulk: Bulk, groups: Int, removal: Removal) {
   removed = remove_many(edit pages, removal, bulky_trace(bulk, groups, bulky_count))
   check(removed.size >= bulky_count / 2, "the number removed")
   for gone in removed {
     n = gone.result.to_int() else panic("each page is its number")
     check(gone.reads.list() == bulky_trace(bulk, groups, n), "a bulky trace")
   }
-
-  3 * full
 }
 
 // Each drop hands back 4 MB of reads, and one entry of each is kept.
-fn keep_one_of_each_drop() -> Int {
+fn keep_one_of_each_drop() {
   var pages = Pages.new(budget: 1000), kept = List<Gone>()
   for _ in 0..50 {
     for n in 0..1000 { pages.insert(bulky_trace(:long_input, 1000, n), "{n}") }
@@ -120,7 +160,6 @@ fn keep_one_of_each_drop() -> Int {
   }
 
   check(kept.all(gone => gone.reads.list()[2].input.size > 4000), "a trace that was kept")
-  30 * megabyte
 }
 
 fn built(lines: Int) -> Text {
@@ -130,7 +169,7 @@ fn built(lines: Int) -> Text {
 }
 
 // Pages are built a line at a time, and a preview is then cut short.
-fn store_built_pages(is_preview: Bool) -> Int {
+fn store_built_pages(is_preview: Bool) {
   var pages = Pages.new(budget: 32 * megabyte)
   for n in 0..20_000 {
     var page = built(if is_preview { 3000 } else { 70 })
@@ -140,7 +179,6 @@ fn store_built_pages(is_preview: Bool) -> Int {
   }
 
   check(pages.size() == if is_preview { 14_588 } else { 13_981 }, "the number of built pages")
-  40 * megabyte
 }
 
 // Where an entry has room to spare: in its trace, or in one part of its result.
@@ -193,8 +231,7 @@ fn slack_entry(slack: Slack, n: Int) -> (Reads, Parts) {
   (reads, parts)
 }
 
-// In either kind of map, an entry takes the room of what it holds, however that was built.
-fn store_slack(slack: Slack, has_budget: Bool) -> Int {
+fn store_slack(slack: Slack, has_budget: Bool) {
   var plain = TraceMap<Text, Text, Parts>.new()
   var budgeted = BudgetedMap<Text, Text, Parts>.new(budget: 2000)
   for n in 0..2000 {
@@ -207,11 +244,10 @@ fn store_slack(slack: Slack, has_budget: Bool) -> Int {
   }
 
   check(plain.size + budgeted.size() == 2000, "the number with room to spare")
-  12 * megabyte
 }
 
 // A Frozen is kept as it is, so README.md says to freeze a copy.
-fn store_frozen_copies() -> Int {
+fn store_frozen_copies() {
   var pages = BudgetedMap<Text, Text, Frozen<Text>>.new(budget: 2000)
   for n in 0..2000 {
     page = cut_short("page")
@@ -219,7 +255,6 @@ fn store_frozen_copies() -> Int {
   }
 
   check(pages.size() == 2000, "the number of frozen pages")
-  12 * megabyte
 }
 
 // The cost in bytes that README.md advises. `own_inputs` counts the names that are made from data.
@@ -227,24 +262,21 @@ fn advised_cost(reads: Reads, page: Str, own_inputs: Int = 0) -> Size {
   page.size + reads.sum(seen => 300 + 2 * (seen.input.size + seen.value.size)) + 200 * own_inputs
 }
 
-fn store_long_urls(url_size: Int, page_size: Int) -> Int {
+fn store_long_urls(url_size: Int, page_size: Int) {
   var pages = Pages.new(budget: 256 * megabyte)
   page = "x".repeat(page_size)
   for n in 0..200_000 {
     reads: Reads = [saw("url", "/{n}".pad_end(url_size))]
     pages.insert(reads, page, advised_cost(reads, page))
   }
-
-  320 * megabyte
 }
 
 // Traces that share nothing after their first input. `has_own_inputs` gives each its own names for
 // the rest.
 data Shape { reads: Int, has_own_inputs: Bool, input_size: Int, value_size: Int }
 
-// Whatever shape its traces have, a full map at the advised costs is within a quarter of its
-// budget.
-fn store_as_advised(shape: Shape) -> Int {
+// Stores entries until the map has been full for a whole turnover.
+fn store_as_advised(shape: Shape) {
   var pages = Pages.new(budget: 32 * megabyte), n = 0, evicted = 0
   while evicted <= pages.size() {
     reads = List.filled_by(shape.reads, at => {
@@ -256,84 +288,57 @@ fn store_as_advised(shape: Shape) -> Int {
     evicted += pages.insert(reads, "page", cost).evicted.size
     n += 1
   }
-
-  40 * megabyte
 }
 
-type Workload =
-  | ignore_what_goes(Removal)
-  | read_what_goes
-  | drop_after_settings
-  | remove_bulky(Bulk, Int, Removal)
-  | keep_one_of_each_drop
-  | store_built_pages(Bool)
-  | store_slack(Slack, Bool)
-  | store_frozen_copies
-  | store_long_urls(Int, Int)
-  | store_as_advised(Shape)
+// Numbers the workloads from 1 as they're listed, and runs just the chosen one.
+type Runner { chosen: Int?, count: Int = 0, has_failed: Bool = false }
 
-fn workloads() -> List<Workload> {
-  var all: List<Workload> = [
-    :read_what_goes,
-    :drop_after_settings,
-    :keep_one_of_each_drop,
-    :store_frozen_copies,
-    :store_long_urls(8000, 100),
-    :store_long_urls(2000, 2048),
-  ]
-  for is_preview in [false, true] { all.push(:store_built_pages(is_preview)) }
-  for slack in Slack.all {
-    for has_budget in [false, true] { all.push(:store_slack(slack, has_budget)) }
-  }
+// Lists a workload whose peak has to stay under a fixed limit.
+fn Runner.add<E>(edit self, title: Str, megabytes: Int, work: fn() fails E) fails E {
+  @count += 1
+  if @count != @chosen { return }
 
-  for (reads, has_own_inputs) in [(1, false), (2, false), (2, true), (20, false), (20, true)] {
-    for input_size in [0, 300, 8000] {
-      for value_size in [0, 300, 8000] {
-        all.push(:store_as_advised(Shape { reads, has_own_inputs, input_size, value_size }))
-      }
-    }
-  }
-
-  for removal in Removal.all {
-    all.push(:ignore_what_goes(removal))
-    for bulk in Bulk.all {
-      for groups in [1, 100, bulky_count / 2, bulky_count] {
-        all.push(:remove_bulky(bulk, groups, removal))
-      }
-    }
-  }
-
-  all
+  work()
+  @report(title, limit: megabytes * megabyte)
 }
 
-// Runs a workload, and returns the most memory that it may have taken.
-fn run(workload: Workload) -> Int {
-  match workload {
-    :ignore_what_goes(removal) => ignore_what_goes(removal)
-    :read_what_goes => read_what_goes()
-    :drop_after_settings => drop_after_settings()
-    :remove_bulky(bulk, groups, removal) => remove_bulky(bulk, groups, removal)
-    :keep_one_of_each_drop => keep_one_of_each_drop()
-    :store_built_pages(is_preview) => store_built_pages(is_preview)
-    :store_slack(slack, has_budget) => store_slack(slack, has_budget)
-    :store_frozen_copies => store_frozen_copies()
-    :store_long_urls(url_size, page_size) => store_long_urls(url_size, page_size)
-    :store_as_advised(shape) => store_as_advised(shape)
-  }
+// Lists a workload whose limit is a multiple of the peak that it had reached by filling its map.
+fn Runner.add_removal<E>(
+  edit self,
+  title: Str,
+  times_full_map: Int,
+  fill: fn() -> Pages fails E,
+  remove: fn(edit Pages) fails E,
+) fails E {
+  @count += 1
+  if @count != @chosen { return }
+
+  var pages = fill()
+  limit = times_full_map * peak()
+  remove(edit pages)
+  @report(title, limit)
 }
 
-// Runs the workload that has this number, from 1. With no number, it prints how many there are.
+fn Runner.report(edit self, title: Str, limit: Int) {
+  @has_failed = peak() >= limit
+  verdict = if @has_failed { "FAILED" } else { "ok" }
+  Console.print("{verdict} {title}: {peak() / megabyte} MB of {limit / megabyte}")
+}
+
+fn peak() -> Int {
+  :ok(_, _, bytes) = Process.resource_usage() else panic("the system reports a peak")
+  bytes
+}
+
+// Runs the workload that has this number. With no number, it prints how many there are.
 fn main() -> u8 {
-  [argument] = Env.args() else {
-    Console.print("{workloads().size}")
-    return 0
+  chosen = Env.args().first().map(argument => argument.to_int() else panic("a number is expected"))
+  var runner = Runner { chosen }
+  list_workloads(edit runner)
+  match chosen {
+    none => Console.print("{runner.count}")
+    some(number) => check(1 <= number <= runner.count, "a workload's number")
   }
 
-  number = argument.to_int() else panic("the argument is a workload's number")
-  workload = workloads()[number - 1]
-  limit = run(workload)
-  is_within = peak() < limit
-  verdict = if is_within { "ok" } else { "FAILED" }
-  Console.print("{verdict} {workload}: {peak() / megabyte} MB of {limit / megabyte}")
-  if is_within { 0 } else { 1 }
+  if runner.has_failed { 1 } else { 0 }
 }
