@@ -223,21 +223,23 @@ pub fn BudgetedMap.insert<I: Key + Copy + Owned, V: Key + Copy + Owned, R: Equal
   claim if succeeds { @has_evicted(old self, result.evicted) }
 
   counted = max(cost, 1)
-  may_add = counted <= @budget
+  is_affordable = counted <= @budget
 
-  // `file` copies a result to shed its spare room, but a copy doesn't reach inside a Frozen.
-  shared = Frozen.of(if may_add { copy output } else { output })
-  filing = @map.file(reads, shared, may_add) catch Conflict(conflict) { fail thawed(conflict) }
+  // A result can't shed its spare room once it's frozen. One that can't be kept needn't be copied.
+  shared = Frozen.of(if is_affordable { without_spare_room(output) } else { output })
+  verdict = @map.judge(reads, shared) catch Conflict(conflict) { fail thawed(conflict) }
 
-  match filing {
+  match take verdict {
     :already_there(leaf) => {
       @ledger.mark_used(leaf)
       Insertion { is_new: false, evicted: [] }
     }
-    :left_out => fail OverBudget { cost: counted, budget: @budget }
-    :added(leaf) => {
+    :new(vacancy, accepted) => {
+      if not is_affordable { fail OverBudget { cost: counted, budget: @budget } }
+
       // The entry joins the tree first, since an eviction could prune the place where it hangs. It
       // joins the ledger last, so it can't be evicted itself.
+      leaf = @map.add(vacancy, accepted)
       evicted = evict(edit @map, edit @ledger, @budget - counted)
       @ledger.add(leaf, counted, is_pinned: false)
       Insertion { is_new: true, evicted }

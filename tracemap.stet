@@ -223,19 +223,34 @@ pub fn TraceMap.insert<I: Key + Copy + Owned, V: Key + Copy + Owned, R: Equal + 
     identical(self, old self)
   }
 
-  @file(reads, output, may_add: true) is :added(_)
+  :new(vacancy, accepted) = take @judge(reads, output) else return false
+  @add(vacancy, without_spare_room(accepted))
+  true
 }
 
-// What became of an entry that was fit to be stored, and which leaf has it.
-type Filing = added(NodeId) | already_there(NodeId) | left_out
+// Either kind of map stores an entry in two steps, `judge` and then `add`. That lets each decide in
+// between whether to keep a new entry, and in what form. Both are inline so that a store pays for
+// no more calls.
 
-// Judges an entry as `insert` says, and then adds it if it's new and that's allowed.
-inline fn TraceMap.file<I: Key + Copy + Owned, V: Key + Copy + Owned, R: Equal + Copy + Owned>(
-  edit self,
+// What's been found out about an entry that isn't refused. A new one's result is handed back.
+type Verdict<I, V, R> = already_there(NodeId) | new(Vacancy<I, V>, R)
+
+// Where a new entry would go, until the tree changes. The tree has its first `depth` reads, apart
+// from the last one's answer to `question`. Holding a Link here would make `judge` copy each answer
+// that it passes.
+data Vacancy<I, V> { reads: List<Read<I, V>>, depth: Size, question: NodeId? }
+  where depth <= reads.size and (question is none or depth > 0)
+
+inline fn Vacancy.link<I, V: Copy + Owned>(self) -> Link<V>? {
+  Link { question: try @question, answer: @reads[@depth - 1].value }
+}
+
+// Refuses an entry as `insert` says, or else finds its place.
+inline fn TraceMap.judge<I: Key + Copy + Owned, V: Key + Copy + Owned, R: Equal + Copy + Owned>(
+  self,
   reads: [Read<I, V>],
   take output: R,
-  may_add: Bool,
-) -> Filing fails InputChanged<I, V> | Conflict<I, V, R> {
+) -> Verdict<I, V, R> fails InputChanged<I, V> | Conflict<I, V, R> {
   spec offered = Stored { reads: without_repeats(reads), result: old output }
 
   shortened = shorten(reads)
@@ -283,14 +298,26 @@ inline fn TraceMap.file<I: Key + Copy + Owned, V: Key + Copy + Owned, R: Equal +
     @tree.misses_vacancy(link, other, agreed)
   }
 
-  if not may_add { return :left_out }
-
-  // A move would keep all the room that the result was built in, and a written `copy` keeps none.
-  leaf = @tree.graft(link, shortened[depth..], copy output)
-  @entries = proof_only(@entries.with_entry(leaf, offered))
-  @size += 1
-  :added(leaf)
+  :new(Vacancy { reads: shortened, depth, question: link?.question }, output)
 }
+
+// Stores a result just as it's given, and returns its leaf.
+inline fn TraceMap.add(edit self, vacancy: Vacancy<I, V>, take output: R) -> ignorable NodeId {
+  spec added = Stored { reads: vacancy.reads, result: old output }
+
+  proved require reads_each_once(vacancy.reads)
+  proved require @tree.can_hang(vacancy.link()) and @tree.node_at(vacancy.link()) is none
+  proved require @tree.path_to(vacancy.link()) == vacancy.reads[..vacancy.depth]
+
+  leaf = @tree.graft(vacancy.link(), vacancy.reads[vacancy.depth..], output)
+  @entries = proof_only(@entries.with_entry(leaf, added))
+  @size += 1
+  leaf
+}
+
+// Returns the copy of a result that either kind of map keeps. A move would keep all the room that
+// the result was built in, and a written `copy` keeps none. It doesn't reach inside a Frozen.
+inline fn without_spare_room<R: Copy + Owned>(output: R) -> R { copy output }
 
 // Returns the first read of each input, in order. It fails at the earliest read that differs from
 // one of those.
