@@ -297,10 +297,10 @@ pub fn BudgetedMap.drop_input(edit self, input: read I) -> ignorable List<Remove
 
   claim result.size == was.size - @order().size
 
-  var dropped = List<Removed<I, V, R>>(), tracer = Tracer<I, V>.new()
+  var batch = Batch<I, V, R>.new()
   while @map.reader_of(input) is some(leaf) {
     invariant every id: NodeId { @ledger.has(id) == @map.entries.has(id) }
-    invariant @ledger.order.size == @map.size and dropped.size == was.size - @map.size
+    invariant @ledger.order.size == @map.size and batch.removed.size == was.size - @map.size
     invariant @ledger.total <= @budget and every charge in @ledger.order { charge.cost >= 1 }
     invariant every id: NodeId {
       identical(@map.entries.get(id), held.get(id))
@@ -310,12 +310,12 @@ pub fn BudgetedMap.drop_input(edit self, input: read I) -> ignorable List<Remove
     invariant @ledger.order.filter(charge => not reads_input(held, charge, input))
       == was.filter(charge => not reads_input(held, charge, input))
     invariant every charge in was {
-      @ledger.order.has(charge) or any gone in dropped { hands_back(gone, held, charge) }
+      @ledger.order.has(charge) or any gone in batch.removed { hands_back(gone, held, charge) }
     }
 
-    invariant tracer.fits(@map.tree)
+    invariant batch.tracer.fits(@map.tree)
     invariant every charge in @ledger.order { was.has(charge) }
-    invariant every gone in dropped {
+    invariant every gone in batch.removed {
       any charge in was {
         reads_input(held, charge, input) and hands_back(gone, held, charge)
       }
@@ -329,14 +329,15 @@ pub fn BudgetedMap.drop_input(edit self, input: read I) -> ignorable List<Remove
       @ledger.place_of(leaf),
       charge => not reads_input(held, charge, input),
     )
-    dropped.push(take_out(edit @map, edit @ledger, edit tracer, leaf))
+    batch.take_out(edit @map, edit @ledger, leaf)
   }
 
   prove every charge in @ledger.order { not reads_input(held, charge, input) }
-  dropped
+  batch.removed
 }
 
-// Evicts entries in the ledger's order until the total is within a limit, and returns them.
+// Evicts entries in the ledger's order until the total is within a limit, and returns them. It's
+// given a BudgetedMap's parts, since that type's claims don't hold partway through a change.
 fn evict<I: Key + Copy + Owned, V: Key + Copy + Owned, R: Owned>(
   edit map: TraceMap<I, V, Frozen<R>>,
   edit ledger: Ledger,
@@ -358,14 +359,14 @@ fn evict<I: Key + Copy + Owned, V: Key + Copy + Owned, R: Owned>(
     }
   }
 
-  var evicted = List<Removed<I, V, R>>(), tracer = Tracer<I, V>.new()
+  var batch = Batch<I, V, R>.new()
   while ledger.total > limit {
-    invariant evicted.size <= was.size and ledger.order == was[evicted.size..]
-    invariant map.size == old map.size - evicted.size and tracer.fits(map.tree)
+    invariant batch.removed.size <= was.size and ledger.order == was[batch.removed.size..]
+    invariant map.size == old map.size - batch.removed.size and batch.tracer.fits(map.tree)
 
     // What has gone so far is handed back in order, and the last of it wouldn't have fitted.
-    invariant every at, gone in evicted { hands_back(gone, old map.entries, was[at]) }
-    invariant if evicted.last() is some(gone) { ledger.total + gone.cost > limit }
+    invariant every at, gone in batch.removed { hands_back(gone, old map.entries, was[at]) }
+    invariant if batch.removed.last() is some(gone) { ledger.total + gone.cost > limit }
 
     invariant every leaf: NodeId {
       if (old ledger).has(leaf) == ledger.has(leaf) {
@@ -378,38 +379,51 @@ fn evict<I: Key + Copy + Owned, V: Key + Copy + Owned, R: Owned>(
     decreases map.size
 
     leaf = ledger.first else panic("a ledger that has a total has an entry")
-    evicted.push(take_out(edit map, edit ledger, edit tracer, leaf))
+    batch.take_out(edit map, edit ledger, leaf)
   }
 
-  evicted
+  batch.removed
 }
 
-fn take_out<I: Key + Copy + Owned, V: Key + Copy + Owned, R: Owned>(
+// The entries that one call has removed so far, in the order they went. They share their reads, so
+// the map mustn't gain an entry while a batch is in use.
+type Batch<I: Key + Copy + Owned, V: Key + Copy + Owned, R: Owned> {
+  removed: List<Removed<I, V, R>>,
+  tracer: Tracer<I, V>,
+}
+
+fn Batch.new() -> Batch<I, V, R> { Batch { removed: [], tracer: Tracer.new() } }
+
+// Moves an entry out of both the map and the ledger, and onto the end of the batch.
+fn Batch.take_out(
+  edit self,
   edit map: TraceMap<I, V, Frozen<R>>,
   edit ledger: Ledger,
-  edit tracer: Tracer<I, V>,
   leaf: NodeId,
-) -> Removed<I, V, R> {
+) {
   spec at = (old ledger).place_of(leaf)
 
-  proved require map.entries.has(leaf) and ledger.has(leaf) and tracer.fits(map.tree)
-  claim tracer.fits(map.tree)
-  claim hands_back(result, old map.entries, (old ledger).order[at])
+  proved require map.entries.has(leaf) and ledger.has(leaf) and @tracer.fits(map.tree)
+  claim @tracer.fits(map.tree)
+  claim @removed.last() is some(gone)
+    and identical(@removed, old @removed + [gone])
+    and hands_back(gone, old map.entries, (old ledger).order[at])
+    and ledger.total == old ledger.total - gone.cost
   claim identical(map.entries, (old map).entries.without(leaf)) and map.size == old map.size - 1
   claim ledger.order == (old ledger).order.without(at)
-  claim ledger.total == old ledger.total - result.cost
   claim every other: NodeId {
     ledger.has(other) == (other != leaf and (old ledger).has(other))
   }
 
-  gone = Removed<I, V, R> {
-    reads: tracer.trace_to(map.tree, leaf),
-    result: map.tree.result_at(leaf),
-    cost: ledger.remove(leaf),
+  // Most calls remove just one entry, and a plain copy of its trace is quicker to make.
+  reads = if @removed.is_empty() {
+    whole(map.tree.trace_to(leaf))
+  } else {
+    @tracer.trace_to(map.tree, leaf)
   }
 
+  @removed.push(Removed { reads, result: map.tree.result_at(leaf), cost: ledger.remove(leaf) })
   map.remove(leaf)
-  gone
 }
 
 // The claims above are written in terms of these definitions, which are never compiled.

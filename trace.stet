@@ -26,7 +26,8 @@ spec fn path_of<I: Copy + Owned, V: Copy + Owned>(form: Form<I, V>) -> [Read<I, 
   }
 }
 
-fn whole<I: Copy + Owned, V: Copy + Owned>(take reads: List<Read<I, V>>) -> Trace<I, V> {
+// Holds a list of reads as it is, and shares nothing.
+pub fn whole<I: Copy + Owned, V: Copy + Owned>(take reads: List<Read<I, V>>) -> Trace<I, V> {
   Trace { size: reads.size, form: :whole(reads) }
 }
 
@@ -75,12 +76,11 @@ Trace<I: Shown, V: Shown> is Shown {
 // Makes the traces for one call that removes entries. It knows questions by their ids, so it can't
 // be used again once the tree has gained a node.
 pub type Tracer<I: Key + Copy + Owned, V: Key + Copy + Owned> {
-  is_used: Bool,
   // The questions so far that had several answers, since only there can two traces part.
   forks: Map<NodeId, Frozen<Question<I, V>>>,
 }
 
-pub fn Tracer.new() -> Tracer<I, V> { Tracer { is_used: false, forks: Map() } }
+pub fn Tracer.new() -> Tracer<I, V> { Tracer { forks: Map() } }
 
 // Whether each fork that's still in the tree is remembered as it is there.
 pub spec fn Tracer.fits<I: Key + Copy + Owned, V: Key + Copy + Owned, R: Owned>(
@@ -106,9 +106,6 @@ pub fn Tracer.trace_to<I: Key + Copy + Owned, V: Key + Copy + Owned, R: Owned>(
   proved require @fits(tree)
   claim tree.entry(leaf) is some(entry) and entry.reads == result.path()
   claim @fits(tree)
-
-  // Most calls remove just one entry, and a plain copy is quicker to make.
-  if not replace(edit @is_used, true) { return whole(tree.trace_to(leaf)) }
 
   // Climb to the root, or to a question that an earlier trace has.
   var trace = whole<I, V>([]), below = List<NodeId>(), top = leaf
