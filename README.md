@@ -202,7 +202,7 @@ equals the budget fits. Each entry that's handed back is a `Removed`, with its `
 
 Entries that go in one call share the reads that they begin with, as they did in the map. So the
 call takes at most three times the memory of the full map, however many it removes. Their `reads` is
-a `Trace`, which has a `size`, and prints and compares with another as a list does. To read one,
+a `SharedReads`, which has a `size`, and prints and compares with another as a list does. To read one,
 call `list()`. That makes a copy, so read them in turn, and don't keep the lists of a large drop.
 
 ```stet fragment
@@ -350,7 +350,7 @@ which takes a few seconds for each kind of map.
 - Which questions a `BudgetedMap` asks, for a lookup, a peek, a pin or an unpin. It asks them by the
   same code as a `TraceMap`, and they're compared with a plain list's.
 - Maps of other types, a result that's a NaN, the messages of refusals, and printing or comparing a
-  `Trace`.
+  `SharedReads`.
 - That a renderer which depends only on what it reads is never refused, and that a hit is what it
   would render now, if each input is dropped when the data behind it changes, and no render is under
   way at the time.

@@ -20,11 +20,14 @@ pub type BudgetedMap<I: Key + Copy + Owned, V: Key + Copy + Owned, R: Owned> {
 
 // The reads of an entry that's handed back. Entries that went in one call share the reads that they
 // began with, and `list` makes a copy.
-pub type Trace<I: Copy + Owned, V: Copy + Owned> = trace.Trace<I, V>
+pub type SharedReads<I: Copy + Owned, V: Copy + Owned> = shared_reads.SharedReads<I, V>
+
+// The older name for SharedReads, which is kept for the programs that use it.
+pub type Trace<I: Copy + Owned, V: Copy + Owned> = SharedReads<I, V>
 
 // An entry that was evicted or dropped. Its reads have no repeats, and its cost is at least 1.
 pub data Removed<I: Copy + Owned, V: Copy + Owned, R: Owned> {
-  reads: Trace<I, V>,
+  reads: SharedReads<I, V>,
   result: Frozen<R>,
   cost: Size,
 }
@@ -313,7 +316,7 @@ pub fn BudgetedMap.drop_input(edit self, input: read I) -> ignorable List<Remove
       @ledger.order.has(charge) or any gone in batch.removed { hands_back(gone, held, charge) }
     }
 
-    invariant batch.tracer.fits(@map.tree)
+    invariant batch.sharer.fits(@map.tree)
     invariant every charge in @ledger.order { was.has(charge) }
     invariant every gone in batch.removed {
       any charge in was {
@@ -362,7 +365,7 @@ fn evict<I: Key + Copy + Owned, V: Key + Copy + Owned, R: Owned>(
   var batch = Batch<I, V, R>.new()
   while ledger.total > limit {
     invariant batch.removed.size <= was.size and ledger.order == was[batch.removed.size..]
-    invariant map.size == old map.size - batch.removed.size and batch.tracer.fits(map.tree)
+    invariant map.size == old map.size - batch.removed.size and batch.sharer.fits(map.tree)
 
     // What has gone so far is handed back in order, and the last of it wouldn't have fitted.
     invariant every at, gone in batch.removed { hands_back(gone, old map.entries, was[at]) }
@@ -389,10 +392,10 @@ fn evict<I: Key + Copy + Owned, V: Key + Copy + Owned, R: Owned>(
 // the map mustn't gain an entry while a batch is in use.
 type Batch<I: Key + Copy + Owned, V: Key + Copy + Owned, R: Owned> {
   removed: List<Removed<I, V, R>>,
-  tracer: Tracer<I, V>,
+  sharer: Sharer<I, V>,
 }
 
-fn Batch.new() -> Batch<I, V, R> { Batch { removed: [], tracer: Tracer.new() } }
+fn Batch.new() -> Batch<I, V, R> { Batch { removed: [], sharer: Sharer.new() } }
 
 // Moves an entry out of both the map and the ledger, and onto the end of the batch.
 fn Batch.take_out(
@@ -403,8 +406,8 @@ fn Batch.take_out(
 ) {
   spec at = (old ledger).place_of(leaf)
 
-  proved require map.entries.has(leaf) and ledger.has(leaf) and @tracer.fits(map.tree)
-  claim @tracer.fits(map.tree)
+  proved require map.entries.has(leaf) and ledger.has(leaf) and @sharer.fits(map.tree)
+  claim @sharer.fits(map.tree)
   claim @removed.last() is some(gone)
     and identical(@removed, old @removed + [gone])
     and hands_back(gone, old map.entries, (old ledger).order[at])
@@ -419,7 +422,7 @@ fn Batch.take_out(
   reads = if @removed.is_empty() {
     whole(map.tree.trace_to(leaf))
   } else {
-    @tracer.trace_to(map.tree, leaf)
+    @sharer.share(map.tree, leaf)
   }
 
   @removed.push(Removed { reads, result: map.tree.result_at(leaf), cost: ledger.remove(leaf) })

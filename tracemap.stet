@@ -6,7 +6,7 @@ pub module
 part budget
 
 import ./ledger { Ledger, after_pinning, after_use, with_newest }
-import ./trace { Tracer, whole }
+import ./shared_reads { Sharer, whole }
 import ./tree { Link, NodeId, Tree }
 
 // An input that was read, and the value that was seen. A trace is a list of these.

@@ -10,11 +10,14 @@ stet new "$program" tool empty
 cd "$program"
 stet add "$package" me/tracemap
 cat > src/main.stet <<'END'
-import me/tracemap { BudgetedMap, Read }
+import me/tracemap { BudgetedMap, Read, Trace }
 
 type Setting = language | region
 type Value = unset | set(Text)
 data Page { body: List<u8>, weight: F64 }
+
+// A program can still use this older name for SharedReads.
+fn length(reads: Trace<Setting, Value?>) -> Int { reads.list().size }
 
 fn main() {
   var pages = BudgetedMap<Setting, Value?, Page>.new(budget: 5)
@@ -22,7 +25,7 @@ fn main() {
     pages.insert([Read { input: :region, value: Value.set("{n}") }], Page { body: [], weight: 0.5 })
   }
 
-  for gone in pages.set_budget(2) { Console.print("{gone.reads.list().size}") }
+  for gone in pages.set_budget(2) { Console.print("{length(gone.reads)}") }
   Console.print("{pages.drop_input(:region).size}")
 }
 END

@@ -1,11 +1,11 @@
-// The traces that a map hands back. The tree keeps a read once for all the entries that begin
-// alike, so a copy for each of them could be far larger than the whole map. These share their reads
-// in the same way, and need nothing from the tree once they're made.
+// The form in which a map hands back an entry's reads. The tree keeps a read once for all the
+// entries that begin alike, so a list for each of them could be far larger than the whole map.
+// These share their reads in the same way, and need nothing from the tree once they're made.
 
 import ./tree { NodeId, Read, Tree }
 
-// A list of reads, which may share its start with other traces. It keeps only its own reads alive.
-pub type Trace<I: Copy + Owned, V: Copy + Owned> { form: Form<I, V>, pub readonly size: Size }
+// A trace's reads, of which the first may be shared with others. It keeps only its own reads alive.
+pub type SharedReads<I: Copy + Owned, V: Copy + Owned> { form: Form<I, V>, pub readonly size: Size }
   claim @size == path_of(@form).size
 
 type Form<I: Copy + Owned, V: Copy + Owned> =
@@ -13,10 +13,10 @@ type Form<I: Copy + Owned, V: Copy + Owned> =
   | answered(Frozen<Question<I, V>>, V)
 
 // An input, and the reads that came before it.
-data Question<I: Copy + Owned, V: Copy + Owned> { earlier: Trace<I, V>, input: I }
+data Question<I: Copy + Owned, V: Copy + Owned> { earlier: SharedReads<I, V>, input: I }
 
-// The reads that a trace stands for.
-pub spec fn Trace.path(self) -> [Read<I, V>] { path_of(@form) }
+// The trace that this stands for.
+pub spec fn SharedReads.path(self) -> [Read<I, V>] { path_of(@form) }
 
 spec fn path_of<I: Copy + Owned, V: Copy + Owned>(form: Form<I, V>) -> [Read<I, V>] {
   match form {
@@ -27,24 +27,24 @@ spec fn path_of<I: Copy + Owned, V: Copy + Owned>(form: Form<I, V>) -> [Read<I, 
 }
 
 // Holds a list of reads as it is, and shares nothing.
-pub fn whole<I: Copy + Owned, V: Copy + Owned>(take reads: List<Read<I, V>>) -> Trace<I, V> {
-  Trace { size: reads.size, form: :whole(reads) }
+pub fn whole<I: Copy + Owned, V: Copy + Owned>(take reads: List<Read<I, V>>) -> SharedReads<I, V> {
+  SharedReads { size: reads.size, form: :whole(reads) }
 }
 
 fn answered<I: Copy + Owned, V: Copy + Owned>(
   take question: Frozen<Question<I, V>>,
   take answer: V,
-) -> Trace<I, V> {
+) -> SharedReads<I, V> {
   proved require question.earlier.size < 1 << 56
 
-  Trace { size: question.earlier.size + 1, form: :answered(question, answer) }
+  SharedReads { size: question.earlier.size + 1, form: :answered(question, answer) }
 }
 
 // Returns a copy of the reads, in order.
-pub fn Trace.list(self) -> List<Read<I, V>> {
+pub fn SharedReads.list(self) -> List<Read<I, V>> {
   claim result == @path()
 
-  var later = List<Read<I, V>>(), rest: read Trace<I, V> = self
+  var later = List<Read<I, V>>(), rest: read SharedReads<I, V> = self
   loop {
     invariant rest.path() + later.reversed() == @path()
     decreases rest.size
@@ -65,25 +65,25 @@ pub fn Trace.list(self) -> List<Read<I, V>> {
 }
 
 // Equal traces can differ in form, and comparing a long one by its parts would overflow the stack.
-Trace<I: Equal, V: Equal> is Equal {
+SharedReads<I: Equal, V: Equal> is Equal {
   fn equals(self, other: Self) -> Bool { @list() == other.list() }
 }
 
-Trace<I: Shown, V: Shown> is Shown {
+SharedReads<I: Shown, V: Shown> is Shown {
   fn text(self) -> LogLine { "{@list()}" }
 }
 
-// Makes the traces for one call that removes entries. It knows questions by their ids, so it can't
-// be used again once the tree has gained a node.
-pub type Tracer<I: Key + Copy + Owned, V: Key + Copy + Owned> {
+// Shares reads among the entries that one call removes. It knows questions by their ids, so it
+// can't be used again once the tree has gained a node.
+pub type Sharer<I: Key + Copy + Owned, V: Key + Copy + Owned> {
   // The questions so far that had several answers, since only there can two traces part.
   forks: Map<NodeId, Frozen<Question<I, V>>>,
 }
 
-pub fn Tracer.new() -> Tracer<I, V> { Tracer { forks: Map() } }
+pub fn Sharer.new() -> Sharer<I, V> { Sharer { forks: Map() } }
 
 // Whether each fork that's still in the tree is remembered as it is there.
-pub spec fn Tracer.fits<I: Key + Copy + Owned, V: Key + Copy + Owned, R: Owned>(
+pub spec fn Sharer.fits<I: Key + Copy + Owned, V: Key + Copy + Owned, R: Owned>(
   self,
   tree: Tree<I, V, R>,
 ) -> Bool {
@@ -96,12 +96,12 @@ pub spec fn Tracer.fits<I: Key + Copy + Owned, V: Key + Copy + Owned, R: Owned>(
   }
 }
 
-// Returns the trace that leads to a leaf.
-pub fn Tracer.trace_to<I: Key + Copy + Owned, V: Key + Copy + Owned, R: Owned>(
+// Returns the reads that lead to a leaf, and shares what it can with those that it returned before.
+pub fn Sharer.share<I: Key + Copy + Owned, V: Key + Copy + Owned, R: Owned>(
   edit self,
   tree: Tree<I, V, R>,
   leaf: NodeId,
-) -> Trace<I, V> {
+) -> SharedReads<I, V> {
   proved require tree.entry(leaf) is some(entry) and entry.reads.size <= 1 << 56
   proved require @fits(tree)
   claim tree.entry(leaf) is some(entry) and entry.reads == result.path()
