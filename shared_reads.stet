@@ -107,47 +107,75 @@ pub fn Sharer.share<I: Key + Copy + Owned, V: Key + Copy + Owned, R: Owned>(
   claim tree.entry(leaf) is some(entry) and entry.reads == result.path()
   claim @fits(tree)
 
-  // Climb to the root, or to a question that an earlier trace has.
-  var trace = whole<I, V>([]), below = List<NodeId>(), top = leaf
+  spec path = tree.node(leaf).path
+  (start, below) = @climb(tree, leaf)
+  var reads = start
+  for at, id in reverse below {
+    invariant @fits(tree) and reads.path() == path[..path.size - at]
+
+    reads = @step_down(tree, reads, id)
+  }
+
+  reads
+}
+
+// Climbs from a leaf to the root, or to just under a fork that's remembered. Returns the reads that
+// lead there, and the nodes that it left on the way, with the leaf first.
+inline fn Sharer.climb<I: Key + Copy + Owned, V: Key + Copy + Owned, R: Owned>(
+  self,
+  tree: Tree<I, V, R>,
+  leaf: NodeId,
+) -> (SharedReads<I, V>, List<NodeId>) {
+  spec path = tree.node(leaf).path
+
+  proved require tree.has(leaf) and tree.node(leaf).path.size <= 1 << 56 and @fits(tree)
+  claim is_climb(tree, result.1, leaf)
+  claim result.0.path() == path[..path.size - result.1.size]
+
+  var below = List<NodeId>(), top = leaf
   while tree.node(top).link is some(link) {
-    invariant tree.has(top) and trace.path().is_empty() and is_climb(tree, below + [top], leaf)
+    invariant is_climb(tree, below, leaf)
+    invariant tree.has(top) and tree.node(top).path == path[..path.size - below.size]
     decreases tree.node(top).path.size
 
     if @forks.get(link.question) is some(question) {
-      trace = answered(question, link.answer)
-      break
+      return (answered(question, link.answer), below)
     }
 
     below.push(top)
     top = link.question
   }
 
-  // Copy the reads from there down.
-  for at, id in reverse below {
-    invariant @fits(tree) and trace.path() == tree.node((below + [top])[at]).path
-
-    prove (below + [top])[at] == id and tree.node(id).link is not none
-    link = tree.node(id).link else panic("a node that's below another has a link")
-    parent = tree.node(link.question)
-    :question(input) = parent.content else panic("only a question has children")
-    question = Frozen.of(Question { earlier: trace, input })
-    if parent.children.size > 1 { @forks[link.question] = question }
-    trace = answered(question, link.answer)
-  }
-
-  trace
+  (whole<I, V>([]), below)
 }
 
-// Whether these nodes start at a leaf, and each hangs from the next.
+// Extends the reads that lead to a node's question with a copy of the one that leads on to the
+// node. It remembers the question if that's a fork.
+inline fn Sharer.step_down<I: Key + Copy + Owned, V: Key + Copy + Owned, R: Owned>(
+  edit self,
+  tree: Tree<I, V, R>,
+  take earlier: SharedReads<I, V>,
+  id: NodeId,
+) -> SharedReads<I, V> {
+  spec path = tree.node(id).path
+
+  proved require tree.has(id) and 0 < tree.node(id).path.size <= 1 << 56 and @fits(tree)
+  proved require earlier.path() == path[..path.size - 1]
+  claim result.path() == path and @fits(tree)
+
+  link = tree.node(id).link else panic("a node that's below another has a link")
+  question = Frozen.of(Question { earlier, input: tree.input_at(link) })
+  if tree.node(link.question).children.size > 1 { @forks[link.question] = question }
+  answered(question, link.answer)
+}
+
+// Whether these nodes lead up from a leaf one at a time, and stop short of the root.
 spec fn is_climb<I: Key + Copy + Owned, V: Key + Copy + Owned, R: Owned>(
   tree: Tree<I, V, R>,
   ids: [NodeId],
   leaf: NodeId,
 ) -> Bool {
-  ids.first() == leaf and every at, id in ids {
-    tree.has(leaf)
-      and tree.has(id)
-      and tree.node(id).path.size == tree.node(leaf).path.size - at
-      and (at == ids.size - 1 or tree.node(id).link?.question == ids[at + 1])
+  tree.has(leaf) and ids.size <= tree.node(leaf).path.size and every at, id in ids {
+    tree.has(id) and tree.node(id).path == tree.node(leaf).path[..tree.node(leaf).path.size - at]
   }
 }

@@ -283,6 +283,15 @@ pub fn Tree.result_at(self, leaf: NodeId) -> read R {
   output
 }
 
+// Returns the input that a link's question asks for.
+pub inline fn Tree.input_at(self, link: Link<V>) -> read I {
+  from self
+  proved require @can_hang(link)
+
+  :question(input) = @node(link.question).content else panic("only a question has children")
+  input
+}
+
 // Returns a copy of the trace that leads to a leaf.
 pub fn Tree.trace_to(self, leaf: NodeId) -> List<Read<I, V>> {
   proved require @entry(leaf) is not none
@@ -293,8 +302,7 @@ pub fn Tree.trace_to(self, leaf: NodeId) -> List<Read<I, V>> {
     invariant @has(id) and @node(id).path + reads.reversed() == @node(leaf).path
     decreases @node(id).path.size
 
-    :question(input) = @node(link.question).content else panic("only a question has children")
-    reads.push(Read { input, value: link.answer })
+    reads.push(Read { input: @input_at(link), value: link.answer })
     id = link.question
   }
 
