@@ -113,13 +113,8 @@ pub fn BudgetedMap.pin<I: Key + Copy + Owned, V: Key + Copy + Owned, R: Owned, E
   edit self,
   ask: fn(I) -> V fails E,
 ) -> ignorable Bool fails E {
-  claim identical(@entries(), (old self).entries()) and @budget == old @budget
   claim if succeeds {
-    result == any _, entry in @entries() { matches(entry.reads, ask) }
-  }
-
-  claim if succeeds and result {
-    @has_set_pinned(old self, ask, is_pinned: true)
+    @follows_pinning(old self, ask, is_pinned: true, is_found: result)
   } else {
     identical(self, old self)
   }
@@ -133,13 +128,8 @@ pub fn BudgetedMap.unpin<I: Key + Copy + Owned, V: Key + Copy + Owned, R: Owned,
   edit self,
   ask: fn(I) -> V fails E,
 ) -> ignorable Bool fails E {
-  claim identical(@entries(), (old self).entries()) and @budget == old @budget
   claim if succeeds {
-    result == any _, entry in @entries() { matches(entry.reads, ask) }
-  }
-
-  claim if succeeds and result {
-    @has_set_pinned(old self, ask, is_pinned: false)
+    @follows_pinning(old self, ask, is_pinned: false, is_found: result)
   } else {
     identical(self, old self)
   }
@@ -452,6 +442,21 @@ pub spec fn is_lookup<I, V: Equal, R: Owned, E>(
   (found is none or any _, entry in held { matches(entry.reads, ask) }) and every _, entry in held {
     if matches(entry.reads, ask) { identical(found, some(entry.result)) }
   }
+}
+
+// Whether a pin or an unpin has found an entry just if one matches, and changed only that entry's
+// pin and its place in the order. A miss changes nothing.
+pub spec fn BudgetedMap.follows_pinning<I: Key + Copy + Owned, V: Key + Copy + Owned, R: Owned, E>(
+  self,
+  before: BudgetedMap<I, V, R>,
+  ask: fn(I) -> V fails E,
+  is_pinned: Bool,
+  is_found: Bool,
+) -> Bool {
+  identical(@entries(), before.entries())
+    and @budget == before.budget
+    and is_found == (any _, entry in @entries() { matches(entry.reads, ask) })
+    and if is_found { @has_set_pinned(before, ask, is_pinned) } else { identical(self, before) }
 }
 
 // Whether the entry that matches has been used, and left pinned or not. It keeps its cost, and the
