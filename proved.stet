@@ -11,8 +11,32 @@ import ./tracemap {
 
 pub type Pages = TraceMap<Text, Text, Text>
 
-// Gives every input a value, which is empty unless it's listed.
+// An `ask` that never fails looks in a Context, where an input that isn't listed is empty.
 pub type Context = Map<Text, Text>
+
+pub fn value_in(context: Context, input: Str) -> Text { context.get(input) else "" }
+
+// Whether a context has every value that a trace saw.
+pub spec fn agrees(context: Context, reads: [Read<Text, Text>]) -> Bool {
+  every seen in reads { (context.get(seen.input) else "") == seen.value }
+}
+
+pub spec fn differ_only_in(a: Context, b: Context, input: Text) -> Bool {
+  every other: Text { other == input or a.get(other) == b.get(other) }
+}
+
+// An `ask` that can fail looks in Answers, and fails for an input that isn't listed.
+pub type Answers = Map<Text, Text>
+pub data UnknownInput { input: Text }
+
+pub fn answer(known: Answers, input: Str) -> Text {
+  known.get(input) else fail UnknownInput { input }
+}
+
+// Whether asking for each of a trace's inputs succeeds, and gives the value that it saw.
+pub spec fn has_answers_for(known: Answers, reads: [Read<Text, Text>]) -> Bool {
+  every seen in reads { known.get(seen.input) == seen.value }
+}
 
 pub fn store(edit pages: Pages, reads: [Read<Text, Text>], page: Text) -> Bool {
   require pages.size < 1 << 56  // The count has to fit in a Size. Memory runs out long before.
@@ -33,12 +57,12 @@ pub fn look_up(pages: Pages, context: Context) -> Str? {
   claim terminates
   claim never panics
 
-  pages.get(input => context.get(input) else "")
+  pages.get(input => value_in(context, input))
 }
 
 // A package's claim can't see the calls of a closure that it's given. But this closure calls
 // `answer`, so these claims see every question, however `get` comes to ask it.
-pub fn look_up_by_asking(pages: Pages, known: Context) -> Str? {
+pub fn look_up_by_asking(pages: Pages, known: Answers) -> Str? {
   claim terminates
   claim never panics
 
@@ -51,7 +75,9 @@ pub fn look_up_by_asking(pages: Pages, known: Context) -> Str? {
   claim before answer(_, input) {
     any _, entry in pages.entries {
       any at, seen in entry.reads {
-        at == answer.calls.size and agrees(known, entry.reads[..at]) and seen.input == input
+        at == answer.calls.size
+          and has_answers_for(known, entry.reads[..at])
+          and seen.input == input
       }
     }
   }
@@ -59,7 +85,7 @@ pub fn look_up_by_asking(pages: Pages, known: Context) -> Str? {
   // All the entries that have matched so far read that same input next, so there's just one path.
   claim before answer(_, input) {
     every _, entry in pages.entries {
-      if agrees(known, entry.reads.first_items(answer.calls.size)) {
+      if has_answers_for(known, entry.reads.first_items(answer.calls.size)) {
         entry.reads.get(answer.calls.size)?.input == input
       }
     }
@@ -79,7 +105,7 @@ pub fn look_up_by_asking(pages: Pages, known: Context) -> Str? {
   // It leaves no question out: when it stops, no entry that has matched so far reads on.
   claim if succeeds {
     every _, entry in pages.entries {
-      if agrees(known, entry.reads.first_items(answer.calls.size)) {
+      if has_answers_for(known, entry.reads.first_items(answer.calls.size)) {
         entry.reads.size == answer.calls.size
       }
     }
@@ -92,15 +118,8 @@ pub fn look_up_by_asking(pages: Pages, known: Context) -> Str? {
   pages.get(input => answer(known, input))
 }
 
-pub data UnknownInput { input: Text }
-
-fn answer(known: Context, input: Str) -> Text { known.get(input) else fail UnknownInput { input } }
-
-spec fn agrees(known: Context, reads: [Read<Text, Text>]) -> Bool {
-  every seen in reads { known.get(seen.input) == seen.value }
-}
-
-// The rest are about the harm that a cache can do, and don't mention how entries are kept.
+// The claims below are about the harm that a cache can do, in terms of what lookups find. Only the
+// steps of their proofs mention how entries are kept.
 
 // A result that was accepted is what every context that agrees with its trace gets, so no older
 // entry can hide it.
@@ -110,24 +129,17 @@ pub fn store_then_look_up(
   page: Text,
   context: Context,
 ) -> Text? {
-  claim if succeeds and every seen in reads { (context.get(seen.input) else "") == seen.value } {
-    result == page
-  }
+  claim if succeeds and agrees(context, reads) { result == page }
 
   // A trace that some context agrees with is never sent back to be rendered again.
-  claim if fails InputChanged(_) {
-    any seen in reads { (context.get(seen.input) else "") != seen.value }
-  }
+  claim if fails InputChanged(_) { not agrees(context, reads) }
 
   pages.insert(reads, page)
   prove any _, entry in pages.entries {
     entry.reads == without_repeats(reads) and entry.result == page
   }
 
-  prove if every seen in reads { (context.get(seen.input) else "") == seen.value } {
-    every seen in without_repeats(reads) { (context.get(seen.input) else "") == seen.value }
-  }
-
+  prove if agrees(context, reads) { agrees(context, without_repeats(reads)) }
   try look_up(pages, context)
 }
 
@@ -140,9 +152,7 @@ pub fn store_among_others(
   context: Context,
 ) {
   claim if look_up(old pages, context) is some(earlier) { look_up(pages, context) == earlier }
-  claim if any seen in reads { (context.get(seen.input) else "") != seen.value } {
-    look_up(pages, context) == look_up(old pages, context)
-  }
+  claim if not agrees(context, reads) { look_up(pages, context) == look_up(old pages, context) }
 
   pages.insert(reads, page)
 }
@@ -175,9 +185,7 @@ proof fn keeps_its_place(trace: [Read<Text, Text>], at: Int) {
 
 // Once an input has been dropped, no answer depends on it until the next store.
 pub fn drop_then_look_up(edit pages: Pages, input: Text, a: Context, b: Context) {
-  claim if every other: Text { other == input or a.get(other) == b.get(other) } {
-    look_up(pages, a) == look_up(pages, b)
-  }
+  claim if differ_only_in(a, b, input) { look_up(pages, a) == look_up(pages, b) }
 
   pages.drop_input(input)
 }
@@ -190,11 +198,8 @@ pub fn store_then_drop(
   input: Text,
   context: Context,
 ) {
-  require every seen in reads {
-    seen.input != input and context.get(seen.input) == seen.value
-  }
-
-  claim if succeeds { look_up(pages, context) == page }
+  require every seen in reads { seen.input != input }
+  claim if succeeds and agrees(context, reads) { look_up(pages, context) == page }
 
   pages.insert(reads, page)
   prove any _, entry in pages.entries {
@@ -216,7 +221,7 @@ pub fn peek(pages: Budgeted, context: Context) -> Frozen<Text>? {
   claim terminates
   claim never panics
 
-  pages.peek(input => context.get(input) else "")
+  pages.peek(input => value_in(context, input))
 }
 
 // A lookup answers as a peek does.
@@ -225,11 +230,11 @@ pub fn use(edit pages: Budgeted, context: Context) -> Frozen<Text>? {
   claim never panics
   claim identical(result, peek(old pages, context))
 
-  pages.get(input => context.get(input) else "")
+  pages.get(input => value_in(context, input))
 }
 
 // A question that fails is the last one, and never causes a panic or is taken for a miss.
-pub fn use_by_asking(edit pages: Budgeted, known: Context) -> Frozen<Text>? {
+pub fn use_by_asking(edit pages: Budgeted, known: Answers) -> Frozen<Text>? {
   claim terminates
   claim never panics
   claim before answer(_, _) { answer never failed }
@@ -239,17 +244,13 @@ pub fn use_by_asking(edit pages: Budgeted, known: Context) -> Frozen<Text>? {
 }
 
 // The same goes for a peek.
-pub fn peek_by_asking(pages: Budgeted, known: Context) -> Frozen<Text>? {
+pub fn peek_by_asking(pages: Budgeted, known: Answers) -> Frozen<Text>? {
   claim terminates
   claim never panics
   claim before answer(_, _) { answer never failed }
   claim fails == (answer failed _)
 
   pages.peek(input => answer(known, input))
-}
-
-spec fn is_for(context: Context, reads: [Read<Text, Text>]) -> Bool {
-  every seen in reads { (context.get(seen.input) else "") == seen.value }
 }
 
 pub fn store_within_budget(
@@ -264,7 +265,7 @@ pub fn store_within_budget(
   claim never panics
 
   // However much has to go, what was stored is there to be found.
-  claim if succeeds and is_for(context, reads) { peek(pages, context)?.value == page }
+  claim if succeeds and agrees(context, reads) { peek(pages, context)?.value == page }
 
   // No file is left behind: whatever a context no longer finds was handed back.
   claim if succeeds and peek(old pages, context) is some(earlier) {
@@ -278,16 +279,23 @@ pub fn store_within_budget(
   }
 
   evicted = pages.insert(reads, page, cost).evicted
+
+  // For the first claim: the new entry is there, and matches any context that agrees with the
+  // reads.
   prove any _, entry in pages.entries() {
     entry.reads == without_repeats(reads) and entry.result.value == page
   }
 
-  prove if is_for(context, reads) { is_for(context, without_repeats(reads)) }
+  prove if agrees(context, reads) { agrees(context, without_repeats(reads)) }
+
+  // For the second: each entry that was there has either stayed or been handed back.
   prove every leaf, entry in (old pages).entries() {
     identical(pages.entries().get(leaf), some(entry))
       or any gone in evicted { identical(gone.result, entry.result) }
   }
 
+  // For the third: the old total is what went plus what stayed. So if there was room, the last
+  // entry to go would have fitted, and `insert` claims that it wouldn't.
   prove evicted.size <= (old pages).order().size
   prove (old pages).total_cost()
     == (old pages).order()[..evicted.size].sum(charge => charge.cost)
@@ -311,14 +319,12 @@ pub fn change_budget(edit pages: Budgeted, budget: Size) -> List<Gone> {
 pub fn drop_within_budget(edit pages: Budgeted, input: Text, a: Context, b: Context) -> List<Gone> {
   claim terminates
   claim never panics
-  claim if every other: Text { other == input or a.get(other) == b.get(other) } {
-    identical(peek(pages, a), peek(pages, b))
-  }
+  claim if differ_only_in(a, b, input) { identical(peek(pages, a), peek(pages, b)) }
 
   dropped = pages.drop_input(input)
   prove every _, entry in pages.entries() { not entry.has_read(input) }
-  prove if every other: Text { other == input or a.get(other) == b.get(other) } {
-    every _, entry in pages.entries() { is_for(a, entry.reads) == is_for(b, entry.reads) }
+  prove if differ_only_in(a, b, input) {
+    every _, entry in pages.entries() { agrees(a, entry.reads) == agrees(b, entry.reads) }
   }
 
   dropped
@@ -333,31 +339,24 @@ pub fn reads_of(gone: Gone) -> List<Read<Text, Text>> {
   gone.reads.list()
 }
 
-// Pinning finds what a lookup would, and no context gets another answer for it.
-pub fn pin(edit pages: Budgeted, context: Context, other: Context) -> Bool {
+// Pinning or unpinning finds what a lookup would, and no context gets another answer for it.
+pub fn set_pinned(edit pages: Budgeted, context: Context, is_pinned: Bool, other: Context) -> Bool {
   claim terminates
   claim never panics
   claim result == (peek(old pages, context) is not none)
   claim identical(peek(pages, other), peek(old pages, other))
   claim pages.size() == (old pages).size() and pages.total_cost() == (old pages).total_cost()
 
-  pages.pin(input => context.get(input) else "")
-}
-
-// The same goes for unpinning.
-pub fn unpin(edit pages: Budgeted, context: Context, other: Context) -> Bool {
-  claim terminates
-  claim never panics
-  claim result == (peek(old pages, context) is not none)
-  claim identical(peek(pages, other), peek(old pages, other))
-  claim pages.size() == (old pages).size() and pages.total_cost() == (old pages).total_cost()
-
-  pages.unpin(input => context.get(input) else "")
+  if is_pinned {
+    pages.pin(input => value_in(context, input))
+  } else {
+    pages.unpin(input => value_in(context, input))
+  }
 }
 
 // For either, a question that fails is the last one, and never causes a panic or is taken for a
 // miss.
-pub fn pin_by_asking(edit pages: Budgeted, known: Context, is_pinned: Bool) -> Bool {
+pub fn set_pinned_by_asking(edit pages: Budgeted, known: Answers, is_pinned: Bool) -> Bool {
   claim terminates
   claim never panics
   claim before answer(_, _) { answer never failed }
