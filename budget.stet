@@ -357,8 +357,10 @@ fn evict<I: Key + Copy + Owned, V: Key + Copy + Owned, R: Owned>(
     invariant batch.removed.size <= was.size and ledger.order == was[batch.removed.size..]
     invariant map.size == old map.size - batch.removed.size and batch.sharer.fits(map.tree)
 
-    // What has gone so far is handed back in order, and the last of it wouldn't have fitted.
+    // What has gone so far is handed back in order.
     invariant every at, gone in batch.removed { hands_back(gone, old map.entries, was[at]) }
+
+    // The last of it wouldn't have fitted.
     invariant if batch.removed.last() is some(gone) { ledger.total + gone.cost > limit }
 
     invariant every leaf: NodeId {

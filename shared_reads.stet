@@ -134,6 +134,7 @@ inline fn Sharer.climb<I: Key + Copy + Owned, V: Key + Copy + Owned, R: Owned>(
 
   var below = List<NodeId>(), top = leaf
   while tree.node(top).link is some(link) {
+    // `below` has the way up so far, and `top` is the next node on it.
     invariant is_climb(tree, below, leaf)
     invariant tree.has(top) and tree.node(top).path == path[..path.size - below.size]
     decreases tree.node(top).path.size

@@ -13,6 +13,12 @@ pub fn peek(pages: Pages, context: Context) -> Frozen<Text>? {
   claim terminates
   claim never panics
 
+  // These restate the package's claim in terms of `agrees`, which makes the proofs below quicker.
+  claim result is none or any _, entry in pages.entries() { agrees(context, entry.reads) }
+  claim every _, entry in pages.entries() {
+    if agrees(context, entry.reads) { identical(result, some(entry.result)) }
+  }
+
   pages.peek(input => value_in(context, input))
 }
 
@@ -90,9 +96,6 @@ pub fn store_then_look_up(
   }
 
   prove if agrees(context, reads) { agrees(context, without_repeats(reads)) }
-  prove every _, entry in pages.entries() {
-    if agrees(context, entry.reads) { peek(pages, context)?.value == entry.result.value }
-  }
 }
 
 // No file is left behind: whatever a context no longer finds was handed back.
