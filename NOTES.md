@@ -34,11 +34,11 @@ None.
 - A trace that stops where a stored one reads on, or reads on where it stops, is a conflict, even
   with an equal result.
 - If several stored entries conflict with a trace, the refusal shows one, and which is unspecified.
-- Results are compared with `==`, so one that holds a NaN conflicts with itself if it's stored again.
-  0.0 and -0.0 are the same result, as are two Maps in different orders, and the first is kept.
+- Results are compared with `==`, so one that holds a NaN conflicts with itself if it's stored
+  again. 0.0 and -0.0 are the same result, as are two Maps in different orders, and the first is
+  kept.
 - A result with an empty trace answers every lookup and conflicts with every other entry. It read no
   input, so no drop removes it, but it can be evicted.
-- Whether a map has a budget is settled when it's made.
 - A cost that's left out, or is 0, is shown as 1 in a refusal and in what's handed back. A budget of
   0 holds nothing.
 - The reads of an entry that's handed back have no repeats.

@@ -1,97 +1,118 @@
 # tracemap
-A map that files each result under just the inputs that were read to produce it, so one entry
-answers for every context that agrees on those. A page may depend on the language and, for some
-languages, on the region, while dozens of other settings make no difference.
-
-You store each result with its *trace*: the inputs that it read, in order, and the values that it
-saw. The traces form a tree of questions, and a lookup asks you for one input at a time. Only the
-first read of each input counts, so you can record every read, and a lookup still asks just once.
+This package is a cache for results that depend on just a few of many inputs. A page may depend on
+the language and, for some languages, on the region, while dozens of other settings make no
+difference. The map files each result under just the inputs that were read to produce it, so one
+entry answers for every context that agrees on those.
 
 Add it to a Stet program with `stet add PATH/TO/THIS/FOLDER me/tracemap`.
 
+## Caching a page
+Look the page up. On a miss, render it while you record what's read, and then store it.
+
 ```stet
-import me/tracemap { Conflict, InputChanged, Read, TraceMap }
+import me/tracemap { Read, TraceMap }
 
-fn main() {
-  // The types are an input's name, an input's value, and a result.
-  var pages = TraceMap<Text, Text, Text>.new()
-  pages.insert([Read { input: "language", value: "fr" }], "Bonjour")
-  pages.insert(
-    [Read { input: "language", value: "en" }, Read { input: "region", value: "US" }],
-    "Howdy",
-  )
+// The types are an input's name, an input's value, and a result.
+type Pages = TraceMap<Text, Text, Text>
+type Settings = Map<Text, Text>
 
-  // This asks only for the language, and prints Bonjour.
-  settings = Map<Text, Text>.of_pairs([("language", "fr"), ("region", "CA"), ("theme", "dark")])
-  Console.print(pages.get(input => settings[input]) else "a miss")
+// The renderer sees the settings only through this, so no read is left out.
+type Recorder { settings: Settings, reads: List<Read<Text, Text>> = [] }
 
-  // This prints: render it again: the trace read language as fr, and later as de
-  store(
-    edit pages,
-    [Read { input: "language", value: "fr" }, Read { input: "language", value: "de" }],
-    "Bonhallo",
-  )
-
-  // This prints: the renderer has a bug: after 1 identical answer, the new entry gives Salut where
-  // a stored one gives Bonjour: ["language" = fr] => Bonjour
-  store(edit pages, [Read { input: "language", value: "fr" }], "Salut")
-
-  // Only Howdy read the region, so this prints 1.
-  Console.print("{pages.drop_input("region")}")
+fn Recorder.get(edit self, input: Str) -> Text {
+  value = @settings[input]
+  @reads.push(Read { input, value })
+  value
 }
 
-// There are two kinds of refusal, and neither changes the map. A conflict isn't always a bug if
-// data can change during a render: see "Keeping pages fresh".
-fn store(edit pages: TraceMap<Text, Text, Text>, trace: [Read<Text, Text>], page: Text) {
-  _ = pages.insert(trace, page) catch refusal {
-    match refusal {
-      InputChanged(change) => Console.print("render it again: {change}")
-      Conflict(conflict) => Console.print("the renderer has a bug: {conflict}")
-    }
+fn render(edit recorder: Recorder) -> Text {
+  if recorder.get("language") == "fr" { return "Bonjour" }
+  if recorder.get("region") == "US" { "Howdy" } else { "Hello" }
+}
+
+fn serve(edit pages: Pages, settings: Settings) -> Text {
+  if pages.get(input => settings[input]) is some(page) { return "{page} (cached)" }
+
+  var recorder = Recorder { settings }
+  page = render(edit recorder)
+  _ = pages.insert(recorder.reads, page) catch refusal { Log.line("not kept: {refusal}") }
+  "{page} (rendered)"
+}
+
+fn visitor(language: Str, region: Str) -> Settings {
+  Settings.of_pairs([("language", language), ("region", region)])
+}
+
+fn main() {
+  var pages = Pages.new()
+  Console.print(serve(edit pages, visitor("fr", "FR")))  // Bonjour (rendered)
+  Console.print(serve(edit pages, visitor("fr", "CA")))  // Bonjour (cached)
+  Console.print(serve(edit pages, visitor("en", "US")))  // Howdy (rendered)
+  Console.print(serve(edit pages, visitor("en", "GB")))  // Hello (rendered)
+  Console.print(serve(edit pages, visitor("en", "US")))  // Howdy (cached)
+}
+```
+
+The reads that you store with a result are its *trace*: the inputs that it read, in order, and the
+values that it saw. The traces form a tree of questions, and a lookup asks you for one input at a
+time. Only the first read of each input counts, so you can record every read, and a lookup still
+asks just once. For a longer example, read demo/main.stet, or run `stet run demo/main.stet`.
+
+## Choosing a map
+There are two kinds, and a map can't be changed from one to the other.
+- Use a **`TraceMap`** if you know that all of your entries will fit in memory. It only grows, until
+  you drop an input.
+- Use a **`BudgetedMap`** if they may not, as when a visitor can make up a URL. It gives each entry
+  a cost, and [evicts entries](#keeping-within-a-budget) to keep the total within its budget. Choose
+  it too if you need to know which entries have gone.
+
+In either, inputs and values can be any type that can be a Map's key, and results have to support
+`==` and copying. If your data can change during a render, read
+[Keeping pages fresh](#keeping-pages-fresh).
+
+## The calls of a TraceMap
+| Call | What it does |
+|-|-|
+| `get(ask)` | Calls `ask` for one input at a time, and returns the result, or none for a miss. `ask` may use ports, and if it fails, so does `get`. |
+| `insert(reads, result)` | Stores an entry, less any repeated reads. Returns false if it was already there, and fails if it's [refused](#refusals). |
+| `drop_input(input)` | Removes every entry that read the input, whatever value it saw, and returns how many there were. |
+| `size` | Gives the number of entries. |
+
+## Refusals
+A store fails with the first of these that applies. A refusal changes nothing in the map.
+
+1. An **`InputChanged`** means that the trace saw two values for one input. A setting changed during
+   the render, so render it again. It has the `input`, the value that was seen `first`, and the
+   `later` one, from the earliest read that differed.
+2. A **`Conflict`** means that a stored entry does something else after identical answers, so a
+   result depended on something that isn't in its trace. Either the renderer has a bug, or
+   [data changed between two renders](#keeping-pages-fresh), and then the stored entry may be the
+   stale one, even if you dropped its input. A conflict has the `refused` entry and the `stored`
+   one, each with its `reads` and `result`, and says on how many reads they `agreed`. Repeats are
+   left out of those reads and that count.
+3. An **`OverBudget`** means that a new entry's `cost` is more than the whole `budget`. Only a
+   `BudgetedMap` fails with this.
+
+Import those names, and match on the refusal to tell them apart. To handle just one kind and pass
+the others on, write `catch InputChanged(change) { … }`.
+
+```stet fragment
+_ = pages.insert(reads, page) catch refusal {
+  match refusal {
+    // For example: the trace read language as fr, and later as de
+    InputChanged(change) => Log.line("render it again: {change}")
+
+    // For example: after 1 identical answer, the new entry gives Salut where a stored one gives
+    // Bonjour: ["language" = fr] => Bonjour
+    Conflict(conflict) => Log.line("a read is missing from a trace: {conflict}")
   }
 }
 ```
 
-demo/main.stet is a page cache that records each trace as it renders, which is a good way to be sure
-that no read is left out.
-
-| Call | What it does |
-|-|-|
-| `get(ask)` | Calls `ask` for one input at a time, and returns the result, or none for a miss. `ask` may use ports, and if it fails, so does `get`. |
-| `insert(reads, result)` | Stores an entry, less any repeated reads. Returns false if it was already there. Fails with an `InputChanged` if the trace saw two values for one input, or else with a `Conflict` if a stored entry does something else after identical answers. |
-| `drop_input(input)` | Removes every entry that read the input, whatever value it saw, and returns how many there were. It doesn't stop a render that's under way from being stored. |
-| `size` | The number of entries. |
-
-An `InputChanged` means that a setting changed during the render, so render it again. It has the
-`input`, the value that was seen `first`, and the `later` one, from the earliest read that differed.
-To handle just this and pass a conflict on, write `catch InputChanged(change) { … }`.
-
-A `Conflict` means that a result depended on something that isn't in its trace. Either the renderer
-has a bug, or data changed between two renders. Then the stored entry may be the stale one, even if
-you dropped its input ([Keeping pages fresh](#keeping-pages-fresh)). A conflict has the `refused`
-entry and the `stored` one, each with its `reads` and `result`, and says on how many reads they
-`agreed`. Repeats are left out of those reads and that count.
-
-Each prints as above if the types that it holds can be printed. A message quotes any text that isn't
-a plain word, and cuts each at 1,000 bytes, so use the fields to compare long pages.
-
-Inputs and values can be any type that can be a Map's key. Results have to support `==` and
-copying. Stet can't print an optional or a list of bytes, so a refusal that holds those is logged as
-just "Conflict" or "InputChanged". To keep the message, wrap them in a variant, such as
-`type Value = unset | set(Text)` for an input that may not be set.
-
-`get` takes one hash lookup or so for each question, and `insert` a few for each read that it's
-given. A conflict also copies the stored entry. On average, `drop_input` takes time in proportion to
-the traces that it removes, however large the map is. A map's memory goes by the most that it has
-held at once, and not by how much it has dropped. Repeats take no room.
-
-A store copies its result, and so takes time in proportion to it. The copy has none of the spare
-room that's left by building a page a line at a time, or by cutting it short. These can still take
-more than their size, wherever they are in a result:
-- A `Frozen` is shared as it is, spare room and all, and so is one in an input or a value. Freeze a
-  copy, as in `Frozen.of(copy page)`.
-- A `Deque` keeps its empty slots when it's copied, as does any type that keeps its own in a list.
-  Call its `shrink_to_fit()` before you store it, or store a List of its items.
+A message quotes any text that isn't a plain word, and cuts each at 1,000 bytes, so use the fields
+to compare long pages. A refusal that holds a type that Stet can't print, such as an optional or a
+list of bytes, is logged as just "Conflict" or "InputChanged". To keep the message, wrap that type
+in a variant, such as `type Value = unset | set(Text)` for an input that may not be set.
 
 ## Keeping pages fresh
 **A drop alone doesn't keep pages fresh if data can change during a render.** It removes what's
@@ -139,12 +160,13 @@ A render that reads the old version and then the new data can still conflict wit
 version. That does no harm, since neither is served. To have it refused as an `InputChanged`
 instead, record the version again after you read the data.
 
-## Keeping it within a budget
-A `TraceMap` only grows, until you drop an input. A `BudgetedMap` has the same rules, but gives each
-entry a cost, and evicts the least recently used entries to keep the total within its budget.
+## Keeping within a budget
+A `BudgetedMap` finds, refuses and drops entries by the same rules as a `TraceMap`. When it needs
+room, it evicts the entries that were used least recently, until the total fits. An entry is *used*
+when it's stored, even if it was already there, and when `get`, `pin` or `unpin` finds it.
 
 ```stet
-import me/tracemap { BudgetedMap, Conflict, InputChanged, OverBudget, Read }
+import me/tracemap { BudgetedMap, Read }
 
 type Pages = BudgetedMap<Text, Text, Text>
 
@@ -172,13 +194,7 @@ fn serve(edit pages: Pages, url: Text) {
   page = "<p>{url}</p>"
   Console.print("rendered {page}")
   stored = pages.insert([Read { input: "url", value: url }], page, cost: page.size) catch refusal {
-    match refusal {
-      InputChanged(change) => Console.print("render it again: {change}")
-      // If data can change during a render, this isn't always a bug: see "Keeping pages fresh".
-      Conflict(conflict) => Console.print("the renderer has a bug: {conflict}")
-      OverBudget(over) => Console.print("too large to keep: {over}")
-    }
-
+    Console.print("not kept: {refusal}")
     return
   }
 
@@ -189,21 +205,30 @@ fn serve(edit pages: Pages, url: Text) {
 
 | Call | What it does |
 |-|-|
-| `get(ask)` | Looks up a result as above, and *uses* the entry that it returns. So it edits the map. |
+| `get(ask)` | Looks up a result as a `TraceMap` does. It uses the entry that it returns, so it edits the map. |
 | `peek(ask)` | Asks and answers as `get` does, but uses nothing, and works on a map that you may only read. |
-| `insert(reads, result, cost)` | Stores an entry as above, and uses it. Returns `is_new`, and the entries that were `evicted` to make room, in the order they went. One that was already there keeps its first cost, and evicts nothing. |
-| `set_budget(budget)` | Changes the budget, and returns the entries that were evicted to fit it, in the order they went. |
-| `drop_input(input)` | Removes every entry that read the input, and returns them in any order. As above, a render that's under way can still be stored. |
-| `budget`, `total_cost()`, `size()` | The budget, the sum of the entries' costs, and their number. |
+| `insert(reads, result, cost)` | Stores an entry, unless it's [refused](#refusals), which is decided before anything is evicted. Returns `is_new`, and the entries that were `evicted` to make room, in the order they went. One that was already there keeps its first cost, and evicts nothing. |
+| `set_budget(budget)` | Changes the budget, and returns the entries that were evicted to fit it, in the order they went. To be handed all that's left, set it to 0. |
+| `drop_input(input)` | Removes every entry that read the input, and returns them in any order. |
+| `budget`, `total_cost()`, `size()` | Give the budget, the sum of the entries' costs, and their number. |
 
 Budgets and costs go from 0 to 2^56, and a cost that's left out, or is 0, counts as 1. A total that
-equals the budget fits. Each entry that's handed back is a `Removed`, with its `reads`, `result` and
-`cost`, and you may ignore them. To be handed all that's left, set the budget to 0.
+equals the budget fits. Only the costs that you give are counted, so to limit memory, see
+[A budget in bytes](#a-budget-in-bytes).
 
-Entries that go in one call share the reads that they begin with, as they did in the map. So the
-call takes at most three times the memory of the full map, however many it removes. Their `reads` is
-a `SharedReads`, which has a `size`, and prints and compares with another as a list does. To read one,
-call `list()`. That makes a copy, so read them in turn, and don't keep the lists of a large drop.
+### What's handed back
+A result that's found or handed back is a `Frozen`, so it isn't copied, however large it is, and you
+can still read it after it's evicted. It prints and can be passed as the result itself. To compare
+it or give it a default, write `.value`, as in `pages.get(ask)?.value else "a miss"`.
+
+Each entry that's evicted or dropped is handed back as a `Removed`, with its `reads`, `result` and
+`cost`. You may ignore it, or keep it whatever then happens to the map. It holds on to just its own
+reads and result.
+
+Entries that go in one call share the reads that they begin with, as they did in the map. So `reads`
+is a `SharedReads`, whose older name `Trace` still works. It has a `size`, and prints and compares
+with another as a list does. To read it, call `list()`. That makes a copy, so read them in turn, and
+don't keep the lists of a large drop.
 
 ```stet fragment
 for gone in pages.drop_input("template") {
@@ -211,41 +236,7 @@ for gone in pages.drop_input("template") {
 }
 ```
 
-You can keep a `Removed`, whatever then happens to the map. It holds on to just its own reads and
-result.
-
-A trace is judged before anything is evicted, and a refusal evicts and uses nothing. A new entry
-that has neither of the other faults fails with an `OverBudget` if its `cost` is more than the whole
-`budget`.
-
-A result that's found or handed back is a `Frozen`, so it isn't copied, however large it is, and you
-can still read it after it's evicted. It prints and can be passed as the result itself. To compare
-it or give it a default, write `.value`, as in `pages.get(ask)?.value else "a miss"`.
-
-On average, a use or an eviction takes time in proportion to that entry's trace, however large the
-map is. Storing an entry again also compares the two results. Memory goes by the most that the map
-has held at once.
-
-### A budget in bytes
-Only the costs that you give are counted. For a budget in bytes, give each entry the size of its
-result, plus 300 for each read, plus **twice** the size of each input's name and value, since the
-map keeps each of those twice. You can leave out the size of a short one that no visitor can
-lengthen. Add 200 more for each input whose name is made from data, such as `price of 7`.
-
-```stet fragment
-cost = page.size + reads.sum(seen => 300 + 2 * (seen.input.size + seen.value.size))
-```
-
-A full map then takes about its budget, or less if its entries share their first reads. Leave room
-beyond that for three things:
-- A call that removes many entries, as above.
-- Rounding. A program that has tasks, as a server does, rounds up each block of memory, which can
-  add a third.
-- A change in the size of your entries. The room for the most entries that the map has held isn't
-  given back, so one that was full of tiny pages and then of large ones takes a little over twice
-  its budget.
-
-## Pinning an entry
+### Pinning an entry
 A page that's seldom asked for is the first to be evicted. If it has to be there, *pin* it, and
 eviction passes over it.
 
@@ -271,9 +262,9 @@ fn main() {
 
 | Call | What it does |
 |-|-|
-| `pin(ask)` | Asks as `get` does, and pins and uses the entry that it finds. Returns whether it found one. A miss, or an `ask` that fails, changes nothing. |
-| `unpin(ask)` | Does the same, but leaves the entry unpinned. Pins don't add up, so one unpin undoes any number of them. |
-| `pinned_count()` | The number of entries that are pinned. |
+| `pin(ask)` | Asks as `get` does, and pins the entry that it finds. Returns whether it found one. A miss, or an `ask` that fails, changes nothing. |
+| `unpin(ask)` | Does the same, but leaves the entry unpinned, whether or not it was pinned. Pins don't add up, so one unpin undoes any number of them. |
+| `pinned_count()` | Gives the number of entries that are pinned. |
 
 A new entry isn't pinned. A pinned one stays so when it's looked up or stored again. It's found,
 conflicts and is dropped like any other, and counts in the size and the total. Its pin goes with it,
@@ -284,11 +275,47 @@ an entry that fits the budget but not beside them, then pinned entries are evict
 total fits. They go after all the others, least recently used first, and are handed back as usual.
 So keep the budget at least as large as your pinned entries and your costliest other entry together.
 
-On average, pinning or unpinning takes as long as a lookup, and an eviction is no slower for the
-entries that are pinned.
+## Time and memory
+These times are averages, and hold however large the map is.
+- A lookup takes one hash lookup or so for each question. Pinning or unpinning takes as long.
+- A store takes a few hash lookups for each read that it's given, and copies its result, which takes
+  time in proportion to it. Storing an entry again also compares the two results, and a conflict
+  also copies the stored entry.
+- A use, an eviction or a drop takes time in proportion to the traces of the entries that it uses or
+  removes, however many entries are pinned.
+
+A map's memory goes by the most that it has held at once, and not by how much has passed through it.
+Repeated reads take no room. A call that hands back many entries takes at most three times the
+memory of the full map, however many it removes.
+
+### Spare room
+The copy of a result that a map keeps has none of the spare room that's left by building a page a
+line at a time, or by cutting it short. These can still take more than their size, wherever they are
+in a result:
+- A `Frozen` is shared as it is, spare room and all, and so is one in an input or a value. Freeze a
+  copy, as in `Frozen.of(copy page)`.
+- A `Deque` keeps its empty slots when it's copied, as does any type that keeps its own in a list.
+  Call its `shrink_to_fit()` before you store it, or store a List of its items.
+
+### A budget in bytes
+Give each entry the size of its result, plus 300 for each read, plus **twice** the size of each
+input's name and value, since the map keeps each of those twice. You can leave out the size of a
+short one that no visitor can lengthen. Add 200 more for each input whose name is made from data,
+such as `price of 7`.
+
+```stet fragment
+cost = page.size + reads.sum(seen => 300 + 2 * (seen.input.size + seen.value.size))
+```
+
+A full map then takes about its budget, or less if its entries share their first reads. Leave room
+beyond that for three things:
+- A call that hands back many entries [takes more memory](#time-and-memory) than the map did.
+- A program that has tasks, as a server does, rounds up each block of memory, which can add a third.
+- The room for the most entries that the map has held isn't given back. So one that was full of tiny
+  pages and then of large ones takes a little over twice its budget.
 
 ## What's proved
-Of a `TraceMap`:
+These are proved of a `TraceMap`:
 - A lookup returns a result only if every input in its trace matches, and never misses an entry
   that matches.
 - A lookup asks along one path, in order, and never for the same input twice. It calls `ask` just
@@ -308,12 +335,12 @@ Of a `TraceMap`:
 - In a map of fewer than 2^56 entries, no lookup, insert or drop panics or runs forever, unless your
   `ask` does.
 
-Of a `BudgetedMap`:
+These are proved of a `BudgetedMap`:
 - A lookup or a peek returns a result only if its whole trace matches, and never misses an entry
   that matches. Pinning or unpinning finds an entry just when a lookup would.
-- A trace is refused as an `InputChanged` or a `Conflict` just as above, before anything is evicted.
-  Any other trace is refused just when it's new and costs more than the budget, and the refusal
-  holds the cost and the budget.
+- A trace is refused as an `InputChanged` or a `Conflict` just as in a `TraceMap`, before anything
+  is evicted. Any other trace is refused just when it's new and costs more than the budget, and the
+  refusal holds the cost and the budget.
 - After a store that isn't refused, every context that agrees with its reads finds your result. Any
   result that a context found before is still found, or was handed back.
 - The total is the sum of the entries' costs, each of which is at least 1, and is never over the
@@ -335,8 +362,8 @@ Of a `BudgetedMap`:
   just when `ask` does, asks nothing after that, and never takes that failure for a miss.
 - In a map of fewer than 2^56 entries, none of these calls panics or runs forever, whether `ask`
   answers or fails.
-- Calling `list()` on a trace that was handed back gives the reads that were stored, and doesn't
-  panic or run forever.
+- Calling `list()` on reads that were handed back gives the trace that was stored, and doesn't panic
+  or run forever.
 
 The proofs cover maps whose inputs, values and results are Text, and an `ask` that just looks its
 answer up: it changes nothing, uses no ports, and for a given input always gives the same answer or
@@ -345,27 +372,28 @@ you really made. Your release build proves some of the package's rules again for
 which takes a few seconds for each kind of map.
 
 ## What's only tested
-- An `ask` that changes something, or answers differently when it's asked again. Its questions and
-  results are compared with a plain list's, where a question has up to five answers.
-- Which questions a `BudgetedMap` asks, for a lookup, a peek, a pin or an unpin. It asks them by the
-  same code as a `TraceMap`, and they're compared with a plain list's.
-- Maps of other types, a result that's a NaN, the messages of refusals, and printing or comparing a
-  `SharedReads`.
-- That a renderer which depends only on what it reads is never refused, and that a hit is what it
-  would render now, if each input is dropped when the data behind it changes, and no render is under
-  way at the time.
-- That where renders and changes do overlap, a hit is fresh and a new render is accepted, if each
-  render records the data's version [before it reads the data](#keeping-pages-fresh).
-- That a map which is filled and thinned again and again stays within a limit on memory, and so does
-  one whose traces are mostly repeats. So does a map with a budget, whatever passes through it.
-- Peak memory: that a call which removes many entries takes at most three times what the full map
-  does, that a result keeps no spare room, and that a full map of like entries at the advised costs
-  is within a quarter of its budget. These are measured in a program that has no tasks.
-- Size: a million entries, a question with a million answers, and traces of a million reads, with
-  and without repeats or a change. With a budget, also two million URLs through room for 100,000,
-  the same past 100,000 pinned entries, half a million pins, and a million hits on a page of 10 MB.
-  Their limits on time are loose, so they catch quadratic work, but not a slowdown of a few times.
+- An `ask` that changes something, or answers differently when it's asked again, is tested by
+  comparing its questions and results with a plain list's, where a question has up to five answers.
+- The questions that a `BudgetedMap` asks, for a lookup, a peek, a pin or an unpin, are compared
+  with a plain list's too. It asks them by the same code as a `TraceMap`.
+- There are tests of maps of other types, a result that's a NaN, the messages of refusals, and
+  printing or comparing a `SharedReads`.
+- A renderer that depends only on what it reads is never refused, and a hit is what it would render
+  now, if each input is dropped when the data behind it changes, and no render is under way at the
+  time.
+- Where renders and changes do overlap, a hit is fresh and a new render is accepted, if each render
+  records the data's version [before it reads the data](#keeping-pages-fresh).
+- A map that's filled and thinned again and again stays within a limit on memory, and so does one
+  whose traces are mostly repeats. So does a map with a budget, whatever passes through it.
+- Peak memory is measured for calls that remove many entries, for results that had spare room, and
+  for a full map of like entries at the advised costs, which is within a quarter of its budget. The
+  program that's measured has no tasks.
+- The largest tests have a million entries, a question with a million answers, and traces of a
+  million reads, with and without repeats or a change. With a budget, they also pass two million
+  URLs through room for 100,000, do the same past 100,000 pinned entries, make half a million pins,
+  and get a million hits on a page of 10 MB. Their limits on time are loose, so they catch quadratic
+  work, but not a slowdown of a few times.
 
 ## What's checked at run time
 Guards on indexes and counts, and a few checks of the map's links, stay in the built code. Only a
-bug could make one panic, and within the limits above it's proved that none does.
+bug could make one panic, and for the maps that the proofs cover, it's proved that none does.
