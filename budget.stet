@@ -417,8 +417,9 @@ fn Batch.take_out(
     @sharer.share(map.tree, leaf)
   }
 
-  @removed.push(Removed { reads, result: map.tree.result_at(leaf), cost: ledger.remove(leaf) })
+  gone = Removed<I, V, R> { reads, result: map.tree.result_at(leaf), cost: ledger.remove(leaf) }
   map.remove(leaf)
+  @removed.push(gone)  // This comes last, so that the list can grow into the room that was freed.
 }
 
 // The claims above are written in terms of these definitions, which are never compiled.
