@@ -89,8 +89,8 @@ pub fn TraceMap.get<I: Key + Copy + Owned, V: Key + Copy + Owned, R: Owned, E>(
   }
 
   // After n questions, it asks only for what some entry read next, after n reads that it's been
-  // told match. This sees just the calls of `consult`, so proved.stet shows that there are no
-  // others.
+  // told match. This sees just the calls of `consult`, so proofs/plain_map.stet shows that there
+  // are no others.
   claim before consult<I, V>(input, _) {
     any _, entry in @entries {
       any at, seen in entry.reads {

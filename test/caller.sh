@@ -1,6 +1,6 @@
 #!/bin/sh
 # A caller's release proves some of the package's claims again, for its own types. So this releases
-# a program whose types are far from the Text that proved.stet uses.
+# a program whose types are far from the Text that our own proofs use.
 
 set -e
 package=$PWD
